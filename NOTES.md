@@ -1,0 +1,23 @@
+# Notes
+
+## Open questions
+- **Where is the old Python module?** It didn't come with the spec, so legacy/slang_tree.py is a
+  stand-in, written from the spec's description, and its prices are invented. The real one can take
+  its place behind src/old_module.py. Prices have to be whole numbers from 0 to 2^32 - 1, so that
+  ties are exact. If the real ones are fractions, scale them there.
+- **What does a fresh coinage cost?** The spec doesn't say, and if it were free, the cheapest tree
+  would have no links at all. The old module prices it too, and both trees pay that price.
+- **May a grandparent be definitely later than its grandchild?** The spec's rule is about parents,
+  and a spelling with a wide range can link a late one to an early one. Forbidding that would no
+  longer be a minimum spanning arborescence, so it's allowed.
+- **What is an equally cheap alternative?** Here it's another parent, or a fresh coinage, that the
+  spelling has in some whole tree of the same total cost. Other links may have to change with it, as
+  when two spellings could each be the other's parent.
+
+## Rules that must always hold
+1. Each spelling has exactly one parent, or is marked as a fresh coinage.
+2. No spelling is its own ancestor.
+3. A parent is never definitely later than its child.
+4. The new tree never costs more than the old one, or than any other tree that keeps rules 1 to 3.
+5. Both trees are priced by the old module.
+6. A link of the new tree is marked if, and only if, it has an equally cheap alternative.
