@@ -21,3 +21,8 @@
 4. The new tree never costs more than the old one, or than any other tree that keeps rules 1 to 3.
 5. Both trees are priced by the old module.
 6. A link of the new tree is marked if, and only if, it has an equally cheap alternative.
+
+## Other rules
+- Capitals make a different spelling. Spaces around a cell, and how an accent is encoded, don't.
+- A spelling that's blank, is listed twice or has a control character is refused.
+- Columns are found by name, in any order and any case, and other columns are ignored.

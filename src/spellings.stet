@@ -1,0 +1,83 @@
+// Reads the researcher's list of spellings, each with a range for its first appearance.
+import csv
+import time { Date, YearMonth }
+import unicode
+
+// A range of days, which includes both of its ends.
+pub data Period { earliest: Date, latest: Date } where earliest <= latest
+
+pub data Spelling {
+  text: Text,
+  first_seen: Period,
+  dates: Text,  // The range as the researcher wrote it, such as "2003 to 2005-06".
+}
+
+pub table Problem | message: Str {
+  blank           | "the spelling is blank"
+  unprintable     | "the spelling has a control character"
+  repeated        | "the spelling is already on an earlier line"
+  bad_earliest    | "earliest isn't a date such as 2009, 2009-03 or 2009-03-14"
+  bad_latest      | "latest isn't a date such as 2009, 2009-03 or 2009-03-14"
+  backward        | "earliest is after latest"
+}
+
+pub data BadRow { line: Int, problem: Problem }
+
+pub BadRow is Shown {
+  fn text(self) -> Text { "line {@line}: {@problem.message}" }
+}
+
+pub data BadHeader {}
+
+pub BadHeader is Shown {
+  fn text(self) -> Text {
+    "the first line has to name the columns spelling, earliest and latest"
+  }
+}
+
+// Reads a year, a month or a day as the days that it covers.
+fn parse_period(text: Str) -> Period? {
+  if Date.parse(text) is some(day) { return Period { earliest: day, latest: day } }
+  if YearMonth.parse(text) is some(month) {
+    return Period { earliest: month.first_day(), latest: month.last_day() }
+  }
+
+  Period { earliest: try Date.parse("{text}-01-01"), latest: try Date.parse("{text}-12-31") }
+}
+
+fn parse_row(text: Str, earliest: Str, latest: Str) -> Spelling {
+  if text.is_empty() { fail Problem.blank }
+  if text.char_list().any(char => char.is_unsafe_to_print()) { fail Problem.unprintable }
+  start = parse_period(earliest) else fail Problem.bad_earliest
+  end = parse_period(latest) else fail Problem.bad_latest
+  if start.earliest > end.latest { fail Problem.backward }
+
+  Spelling {
+    text: unicode.nfc(text),  // The two ways to encode an accent aren't different spellings.
+    first_seen: Period { earliest: start.earliest, latest: end.latest },
+    dates: if earliest == latest { "{earliest}" } else { "{earliest} to {latest}" },
+  }
+}
+
+// Reads CSV that has the columns spelling, earliest and latest, and ignores any others.
+pub fn parse(source: Str) -> List<Spelling> {
+  var reader = csv.named_reader(source, ',')
+  reader.rename_columns(name => name.trim().lower_ascii())
+  columns = ["spelling", "earliest", "latest"].filter_map(name => reader.names.find(name))
+  if columns.size != 3 { fail BadHeader {} }
+
+  var spellings = List<Spelling>(), seen = Set<Text>()
+  while reader.next() {
+    line = reader.line
+    cells = columns.map(column => unicode.trim(reader.row[column]))
+    spelling = parse_row(cells[0], cells[1], cells[2]) catch problem {
+      fail BadRow { line, problem }
+    }
+
+    if seen.has(spelling.text) { fail BadRow { line, problem: :repeated } }
+    seen.add(spelling.text)
+    spellings.push(spelling)
+  }
+
+  spellings
+}
