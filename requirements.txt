@@ -1,0 +1,1 @@
+# files: legacy/slang_tree.py
