@@ -26,3 +26,4 @@
 - Capitals make a different spelling. Spaces around a cell, and how an accent is encoded, don't.
 - A spelling that's blank, is listed twice or has a control character is refused.
 - Columns are found by name, in any order and any case, and other columns are ignored.
+- A year has four digits, from 0001 to 9999.

@@ -22,6 +22,7 @@ test "words are attached in order of the middles of their ranges" {
   expect attach("so,2000,2010\nsoo,2003,2004") == [1, none]
   expect attach("so,2000,2004\nsoo,2003,2004") == [none, 0]
   expect attach("soo,2003,2003\nso,2003,2003") == [none, 0]
+  expect attach("so,9999,9999\nsoo,0001,0001") == [1, none]
   expect attach("").is_empty()
 }
 

@@ -37,6 +37,7 @@ pub BadHeader is Shown {
 
 // Reads a year, a month or a day as the days that it covers.
 fn parse_period(text: Str) -> Period? {
+  if text.starts_with("0000") { return none }  // Python's dates have no year 0.
   if Date.parse(text) is some(day) { return Period { earliest: day, latest: day } }
   if YearMonth.parse(text) is some(month) {
     return Period { earliest: month.first_day(), latest: month.last_day() }

@@ -39,7 +39,7 @@ test "a bad row is refused" {
 }
 
 test "a bad date is refused" {
-  date = each("", "03", "-2003", "2003-13", "2003-02-29", "20030", "1990s")
+  date = each("", "03", "0000", "0000-12-31", "-2003", "2003-13", "2003-02-29", "20030", "1990s")
   expect parse_rows("so,{date},2004") fails BadRow { line: 2, problem: :bad_earliest }
   expect parse_rows("so,1980,{date}") fails BadRow { line: 2, problem: :bad_latest }
 }
