@@ -1,0 +1,44 @@
+// The price of every link that a tree may use.
+import ./trees { Origin, Tree }
+
+pub type Price = Int where it >= 0
+
+// One spelling's price as a fresh coinage, and as the child of each spelling that may be its
+// parent.
+pub data Row { coinage: Price, parents: List<Price?> }
+
+pub fn Row.price(self, origin: Origin) -> Price? {
+  match origin {
+    :coinage => @coinage
+    :parent(parent) => try @parents.get(parent)
+  }
+}
+
+pub data Prices { rows: List<Row> }
+
+// Whether the tree is of these spellings, and uses only links that have a price.
+pub fn Prices.allows(self, tree: Tree) -> Bool {
+  tree.origins.size == @rows.size
+    and every child, row in @rows { row.price(tree.origins[child]) is not none }
+}
+
+// What a tree costs, if it's allowed.
+pub spec fn Prices.cost(self, tree: Tree) -> Int {
+  range_list(0, @rows.size).sum(child => @paid(tree, child) else 0)
+}
+
+pub spec fn Prices.paid(self, tree: Tree, child: Int) -> Int? {
+  try (try @rows.get(child)).price(try tree.origins.get(child))
+}
+
+pub fn Prices.link_price(self, tree: Tree, child: Size) -> Price {
+  @rows[child].price(tree.origins[child]) else panic("the tree uses only links that have a price")
+}
+
+pub fn Prices.total(self, tree: Tree) -> Int {
+  claim result == @cost(tree)
+
+  var total = 0
+  for child in 0..@rows.size { total += @link_price(tree, child) }
+  total
+}

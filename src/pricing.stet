@@ -1,0 +1,42 @@
+// Asks the old module for the price of each link that the dates allow.
+import ./old_module { OldModule }
+import ./prices { Price, Prices, Row }
+import ./spellings { Spelling }
+
+// A row has a price for every other spelling that isn't definitely later, and for no others.
+pub spec fn offers_possible_parents(spellings: [Spelling], child: Int, row: Row) -> Bool {
+  0 <= child < spellings.size
+    and row.parents.size == spellings.size
+    and every parent, price in row.parents {
+      (price is none)
+        == (parent == child
+          or spellings[parent].first_seen.earliest > spellings[child].first_seen.latest)
+    }
+}
+
+pub fn price_links(spellings: [Spelling]) -> Prices {
+  claim if succeeds {
+    result.rows.size == spellings.size
+      and every child, row in result.rows { offers_possible_parents(spellings, child, row) }
+  }
+
+  var rows = List<Row>()
+  for child in 0..spellings.size { rows.push(price_row(spellings, child)) }
+  Prices { rows }
+}
+
+fn price_row(spellings: [Spelling], child: Size) -> Row {
+  claim if succeeds { offers_possible_parents(spellings, child, result) }
+
+  word = spellings[child]
+  var parents = List<Price?>()
+  for position, parent in spellings {
+    if position != child and parent.first_seen.earliest <= word.first_seen.latest {
+      parents.push(OldModule.change_price(parent.text, word.text))
+    } else {
+      parents.push(none)
+    }
+  }
+
+  Row { coinage: OldModule.coinage_price(word.text), parents }
+}
