@@ -3,7 +3,22 @@ import ./contraction { Contraction, contract }
 import ./prices { Prices }
 import ./trees { Origin, Tree }
 
-pub fn cheapest_tree(priced: Prices) -> Tree { expand(contract(priced)) }
+pub fn cheapest_tree(priced: Prices) -> Tree {
+  claim priced.allows(result)
+  claim every rival: Tree {
+    if priced.allows(rival) { priced.cost(result) <= priced.cost(rival) }
+  }
+
+  contracted = contract(priced)
+  tree = expand(contracted)
+
+  // The tolls are proved to be a lower bound, so this check leaves no doubt about the tree.
+  if not priced.allows(tree) or priced.total(tree) != contracted.groups.sum(group => group.toll) {
+    panic("the tree costs exactly the tolls")
+  }
+
+  tree
+}
 
 // The second half of Chu-Liu/Edmonds. From the outside in, each group takes its cheapest entry,
 // unless the entry of a group around it already leads to one of its members.

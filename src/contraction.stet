@@ -3,8 +3,10 @@
 // Any tree has to enter any group of spellings at least once, by a coinage or from a parent outside
 // it. So it pays at least the price of the cheapest way in, which is the group's *toll*. That's
 // taken off every way in, and what's left of a link's price is its *slack*.
+part proofs/contraction
+
 import ./prices { Price, Prices, Row }
-import ./trees { Origin }
+import ./trees { Origin, Tree }
 
 pub data Link { child: Size, origin: Origin }
 
@@ -25,11 +27,22 @@ pub fn is_outside(members: [Bool], origin: Origin) -> Bool {
 }
 
 pub fn contract(priced: Prices) -> Contraction {
+  // No tree costs less than the tolls.
+  claim every tree: Tree {
+    if priced.allows(tree) { priced.cost(tree) >= result.groups.sum(group => group.toll) }
+  } by {
+    cost_is_not_negative(result.slack, tree)
+  }
+
   var groups = List<Group>(), slack = priced
   var outermost: List<Size?> = List.filled(priced.rows.size, none)
   for spelling in 0..priced.rows.size {
+    invariant is_charged(priced, slack, groups.sum(group => group.toll))
+
     var members = List.filled_by(priced.rows.size, other => other == spelling)
     loop {
+      invariant is_charged(priced, slack, groups.sum(group => group.toll))
+
       for member, is_member in members {
         if is_member { outermost[member] = groups.size }
       }
@@ -56,15 +69,38 @@ fn cycle_through(newest: Size, groups: [Group], outermost: [Size?]) -> List<Bool
 }
 
 fn charge_toll(edit slack: Prices, members: [Bool]) -> Group {
+  claim is_charged(old slack, slack, result.toll)
+
   (entry, toll) = cheapest_entry(slack, members)
   for child in 0..slack.rows.size {
+    invariant every done in 0..child {
+      is_discounted(
+        (old slack).rows[done],
+        slack.rows[done],
+        members,
+        if members.get(done) == true { toll } else { 0 },
+      )
+    }
+
+    invariant every later in child..slack.rows.size { slack.rows[later] == (old slack).rows[later] }
+
     if members[child] { discount(edit slack.rows[child], members, toll) }
+  }
+
+  prove every tree: Tree {
+    if (old slack).allows(tree) {
+      slack.allows(tree) and (old slack).cost(tree) >= toll + slack.cost(tree)
+    }
+  } by {
+    tree_pays_toll(old slack, slack, members, toll, entry.child, tree)
   }
 
   Group { members, entry, toll }
 }
 
 fn cheapest_entry(slack: Prices, members: [Bool]) -> (Link, Price) {
+  claim result.0.child < slack.rows.size and members.get(result.0.child) == true
+
   first = members.find(true) else panic("a group has a member")
   var entry = Link { child: first, origin: :coinage }, toll = slack.rows[first].coinage
   for child, row in slack.rows {
@@ -92,6 +128,8 @@ fn cheapest_outside(row: Row, members: [Bool]) -> (Origin, Price) {
 }
 
 fn discount(edit row: Row, members: [Bool], toll: Price) {
+  claim is_discounted(old row, row, members, toll)
+
   row.coinage -= toll
   for parent in 0..row.parents.size {
     if not members[parent] and row.parents[parent] is some(price) {

@@ -1,0 +1,91 @@
+// Why no tree costs less than the tolls.
+part of contraction
+
+// Every tree is still allowed, and has become cheaper by at least `tolls`.
+spec fn is_charged(before: Prices, after: Prices, tolls: Int) -> Bool {
+  every tree: Tree {
+    if before.allows(tree) {
+      after.allows(tree) and before.cost(tree) >= tolls + after.cost(tree)
+    }
+  }
+}
+
+// The links from outside the group have become cheaper by `toll`, and nothing else has changed.
+spec fn is_discounted(before: Row, after: Row, members: [Bool], toll: Int) -> Bool {
+  every origin: Origin {
+    if before.price(origin) is some(price) {
+      after.price(origin) is some(left)
+        and left == price - (if is_outside(members, origin) { toll } else { 0 })
+    } else {
+      after.price(origin) is none
+    }
+  }
+}
+
+// Follows a member's ancestors to one whose origin is outside the group.
+spec fn entrant(tree: Tree, members: [Bool], member: Int) -> Int {
+  require 0 <= member < tree.origins.size and members.get(member) == true
+  claim 0 <= result < tree.origins.size and members.get(result) == true
+  claim is_outside(members, tree.origins[result])
+  decreases tree.generations[member]
+
+  if tree.origins[member] is :parent(parent) and members.get(parent) == true {
+    entrant(tree, members, parent)
+  } else {
+    member
+  }
+}
+
+proof fn tree_pays_toll(
+  before: Prices,
+  after: Prices,
+  members: [Bool],
+  toll: Int,
+  member: Int,
+  tree: Tree,
+) {
+  require toll >= 0 and after.rows.size == before.rows.size
+  require 0 <= member < before.rows.size and members.get(member) == true
+  require every child, row in before.rows {
+    is_discounted(
+      row,
+      after.rows[child],
+      members,
+      if members.get(child) == true { toll } else { 0 },
+    )
+  }
+
+  require before.allows(tree)
+  claim after.allows(tree) and before.cost(tree) >= toll + after.cost(tree)
+
+  payer = entrant(tree, members, member)
+  prove every child in 0..before.rows.size {
+    (before.paid(tree, child) else 0)
+      >= (after.paid(tree, child) else 0) + (if child == payer { toll } else { 0 })
+  }
+
+  one_pays_toll(before, after, tree, toll, payer, before.rows.size)
+}
+
+proof fn one_pays_toll(
+  before: Prices,
+  after: Prices,
+  tree: Tree,
+  toll: Int,
+  payer: Int,
+  count: Int,
+) {
+  require payer >= 0
+  require every child in 0..count {
+    (before.paid(tree, child) else 0)
+      >= (after.paid(tree, child) else 0) + (if child == payer { toll } else { 0 })
+  }
+
+  claim range_list(0, count).sum(child => before.paid(tree, child) else 0)
+    >= range_list(0, count).sum(child => after.paid(tree, child) else 0)
+      + (if payer < count { toll } else { 0 })
+
+  if count > 0 { one_pays_toll(before, after, tree, toll, payer, count - 1) }
+}
+
+proof fn cost_is_not_negative(priced: Prices, tree: Tree) { claim priced.cost(tree) >= 0 }
