@@ -30,6 +30,8 @@ pub fn cheapest_origins(priced: Prices) -> List<List<Origin>> {
   for index, group in reverse groups {
     around = groups[index + 1..].first_where(outer => outer.members[group.entry.child])
     region = if around is some(outer) { outer.members } else { List.filled(rows.size, true) }
+
+    // allow(slow-guard): checking the starting points costs less than the search from them.
     is_reached = tight_children.reached_along(
       entrances(region, origins).filter(spelling => not group.members[spelling]),
       (_, child) => region[child] and not group.members[child],

@@ -1,0 +1,57 @@
+// The old tree and the new one. All that's printed comes from a Comparison, so the rules are on it.
+import ./cheapest { cheapest_tree }
+import ./old_module { OldModule }
+import ./prices { Prices }
+import ./pricing { price_links }
+import ./spellings { Spelling }
+import ./ties { cheapest_origins }
+import ./trees { Origin, Tree }
+
+pub type Comparison {
+  pub readonly spellings: List<Spelling>,
+  pub readonly priced: Prices,
+  pub readonly old_tree: Tree,
+  pub readonly new_tree: Tree,
+  pub readonly alternatives: List<List<Origin>>,  // To each spelling's link in the new tree.
+}
+  claim fits(@old_tree, @spellings) and fits(@new_tree, @spellings)
+  claim @priced.cost(@new_tree) <= @priced.cost(@old_tree)
+  claim every rival: Tree {
+    if fits(rival, @spellings) {
+      @priced.allows(rival) and @priced.cost(@new_tree) <= @priced.cost(rival)
+    }
+  }
+
+// Each spelling has one origin, and no parent is definitely later than its child.
+pub spec fn fits(tree: Tree, spellings: [Spelling]) -> Bool {
+  tree.origins.size == spellings.size and every child, origin in tree.origins {
+    if origin is :parent(parent) {
+      spellings[parent].first_seen.earliest <= spellings[child].first_seen.latest
+    }
+  }
+}
+
+pub table OldTreeError | message: Str {
+  not_a_tree           | "its tree has a cycle, or a parent that isn't in the list"
+  misfit               | "its tree has the wrong number of spellings, or a parent that's later than its child"
+}
+
+pub fn compare(spellings: [Spelling]) -> Comparison {
+  claim if succeeds { result.spellings == spellings }
+
+  old_tree = ask_for_old_tree(spellings)
+  priced = price_links(spellings)
+  if not priced.allows(old_tree) { fail OldTreeError.misfit }
+
+  new_tree = cheapest_tree(priced)
+  var alternatives = cheapest_origins(priced)
+  for child, chosen in new_tree.origins { alternatives[child].retain(origin => origin != chosen) }
+
+  Comparison { spellings, priced, old_tree, new_tree, alternatives }
+}
+
+fn ask_for_old_tree(spellings: [Spelling]) -> Tree {
+  origins = OldModule.attach_in_date_order(spellings)
+    .map(parent => if parent is some(position) { Origin.parent(position) } else { Origin.coinage })
+  Tree.of(origins) else fail OldTreeError.not_a_tree
+}
