@@ -27,3 +27,4 @@
 - A spelling that's blank, is listed twice or has a control character is refused.
 - Columns are found by name, in any order and any case, and other columns are ignored.
 - A year has four digits, from 0001 to 9999.
+- Of several cheapest trees, the one that's printed keeps as many of the old tree's links as any.

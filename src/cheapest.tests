@@ -15,3 +15,23 @@ test "the tree is among the cheapest that trying every tree finds" {
     expect all_cheapest(priced).has(cheapest_tree(priced).origins)
   }
 }
+
+fn count_shared(origins: [Origin], preferred: [Origin]) -> Int {
+  var shared_links = 0
+  for child, origin in origins {
+    if origin == preferred[child] { shared_links += 1 }
+  }
+
+  shared_links
+}
+
+test "of the cheapest trees, it picks one that keeps the most preferred links" {
+  for seed in 0..2000 {
+    priced = random_prices(u64(seed), seed % 7)
+    preferred = cheapest_tree(random_prices(u64(seed + 1), seed % 7)).origins
+    best = all_cheapest(priced)
+    chosen = cheapest_tree(priced, preferred).origins
+    expect best.has(chosen)
+    expect count_shared(chosen, preferred) == best.map(tree => count_shared(tree, preferred)).max()
+  }
+}

@@ -43,7 +43,7 @@ pub fn compare(spellings: [Spelling]) -> Comparison {
   priced = price_links(spellings)
   if not priced.allows(old_tree) { fail OldTreeError.misfit }
 
-  new_tree = cheapest_tree(priced)
+  new_tree = cheapest_tree(priced, preferred: old_tree.origins)
   var alternatives = cheapest_origins(priced)
   for child, chosen in new_tree.origins { alternatives[child].retain(origin => origin != chosen) }
 

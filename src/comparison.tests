@@ -13,6 +13,12 @@ test "a cheaper parent is passed over if it's definitely later" {
   expect compare_rows("sooo,2000,2001\nso,2002,2006").new_tree.origins == [:coinage, :parent(0)]
 }
 
+test "an old tree that's as cheap as any is kept" {
+  both = compare_rows(each("pls,2000,2004\nplz,2002,2006", "pls,2002,2006\nplz,2000,2004"))
+  expect both.new_tree.origins == both.old_tree.origins
+  expect both.alternatives.all(others => others.size == 1)
+}
+
 test "an old tree that breaks a rule is refused" {
   rows = "sooo,2000,2001\nso,2002,2006"
   OldModule.attach_in_date_order.answer_next([1, 0])
