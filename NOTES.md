@@ -28,3 +28,6 @@
 - Columns are found by name, in any order and any case, and other columns are ignored.
 - A year has four digits, from 0001 to 9999.
 - Of several cheapest trees, the one that's printed keeps as many of the old tree's links as any.
+- Only the new tree's links are marked. A fresh coinage counts as a link, so it can be marked too.
+- Siblings, and separate families, are drawn in order of their earliest dates, and then their latest.
+- If the old module's tree breaks rule 1, 2 or 3, the command says so and prints neither tree.

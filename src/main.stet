@@ -1,7 +1,12 @@
 // slang-trees [FILE]
+//
+// Reads a list of spellings, and prints the old module's tree of descent and the cheapest one.
 import cli
+import glue
 import io
 import system
+import ./comparison
+import ./report
 import ./spellings { Spelling }
 
 // Finds the cheapest tree of descent among a slang word's spellings.
@@ -25,8 +30,17 @@ fn read_spellings(file: cli.FileOrDash?) -> List<Spelling> {
 }
 
 fn run(options: Options) {
-  output = read_spellings(options.file).map(word => "{word.text}  {word.dates}\n").join("")
-  io.with_stdout(print => print(output)) catch e {
+  words = read_spellings(options.file)
+  both = comparison.compare(words) catch e {
+    reason = match e {
+      glue.LibraryError(raised) => raised.message
+      comparison.OldTreeError(wrong) => wrong.message
+    }
+
+    fail Failure { exit_code: 4, message: "the old module failed: {reason}" }
+  }
+
+  io.with_stdout(print => print(report.render(both))) catch e {
     fail Failure { exit_code: 3, message: "the output is incomplete: {e}" }
   }
 }

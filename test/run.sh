@@ -18,10 +18,10 @@ expect_text() {
   grep -qF -- "$2" "$1" || { echo "expected '$2' in $1, but got: $(cat "$1")"; exit 1; }
 }
 
-printf 'spelling,earliest,latest\nso,2003,2005\n' > in
-printf 'so  2003 to 2005\n' > expected
+printf 'spelling,earliest,latest\nsooo,2000,2004\nso,2002,2006\n' > in
 expect_exit 0 "$PROGRAM" in
-diff expected out
+expect_text out 'attached in date order: costs 12'
+expect_text out 'the cheapest: costs 8, which is 4 less'
 
 expect_exit 2 "$PROGRAM" missing
 expect_text err 'no such file or folder'
