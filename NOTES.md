@@ -9,7 +9,7 @@
   would have no links at all. The old module prices it too, and both trees pay that price.
 - **May a grandparent be definitely later than its grandchild?** The spec's rule is about parents,
   and a spelling with a wide range can link a late one to an early one. Forbidding that would no
-  longer be a minimum spanning arborescence, so it's allowed.
+  longer be a minimum spanning arborescence, so it's allowed, with a caution below the new tree.
 - **What is an equally cheap alternative?** Here it's another parent, or a fresh coinage, that the
   spelling has in some whole tree of the same total cost. Other links may have to change with it, as
   when two spellings could each be the other's parent.

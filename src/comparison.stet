@@ -55,3 +55,16 @@ fn ask_for_old_tree(spellings: [Spelling]) -> Tree {
     .map(parent => if parent is some(position) { Origin.parent(position) } else { Origin.coinage })
   Tree.of(origins) else fail OldTreeError.not_a_tree
 }
+
+// The nearest ancestor in the new tree that's definitely later than the spelling. A parent never
+// is, but a wide range in between can join two ranges that don't overlap.
+pub fn Comparison.later_ancestor(self, spelling: Size) -> Size? {
+  latest = @spellings[spelling].first_seen.latest
+  var current = spelling
+  while @new_tree.origins[current] is :parent(ancestor) {
+    if @spellings[ancestor].first_seen.earliest > latest { return ancestor }
+    current = ancestor
+  }
+
+  none
+}

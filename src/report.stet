@@ -15,7 +15,18 @@ pub fn render(both: Comparison) -> Text {
   text += "\nNew tree, the cheapest: costs {new_cost}, which is {saving}\n"
   text += draw(both, both.new_tree, both.alternatives)
   if both.alternatives.any(others => not others.is_empty()) { text += "\n{legend}" }
-  text
+  text + cautions(both)
+}
+
+fn cautions(both: Comparison) -> Text {
+  var text = ""
+  for position, spelling in both.spellings {
+    ancestor = both.later_ancestor(position) else continue
+    name = both.spellings[ancestor].text
+    text += "Caution: \"{spelling.text}\" descends from \"{name}\", which is definitely later.\n"
+  }
+
+  if text.is_empty() { "" } else { "\n{text}" }
 }
 
 fn draw(both: Comparison, tree: Tree, alternatives: [List<Origin>]) -> Text {

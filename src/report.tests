@@ -51,3 +51,9 @@ test "an empty list has two empty trees" {
 
     """
 }
+
+test "a grandparent that's definitely later gets a caution" {
+  expect render_rows("so,2010,2010\nsoo,2000,2010\nsooo,2000,2000")
+    .ends_with("\n\nCaution: \"sooo\" descends from \"so\", which is definitely later.\n")
+  expect not render_rows("so,2010,2010\nsoo,2000,2010\nsooo,2000,2010-01-01").contains("Caution")
+}
