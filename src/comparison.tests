@@ -36,6 +36,7 @@ data Sighting { letters: List<Letter>, start: Years, length: Years }
 test "any list of spellings can be compared, and its order doesn't change the lowest cost" (
   sightings: List<Sighting>,
 ) {
+  set_time_limit(120s)  // Python prices every pair.
   var rows = Map<Text, Text>()
   for seen in sightings {
     word = "y{seen.letters.map(letter => letter.name).join("")}"
