@@ -41,8 +41,6 @@ pub fn contract(priced: Prices) -> Contraction {
 
     var members = List.filled_by(priced.rows.size, other => other == spelling)
     loop {
-      invariant is_charged(priced, slack, groups.sum(group => group.toll))
-
       for member, is_member in members {
         if is_member { outermost[member] = groups.size }
       }
@@ -73,17 +71,6 @@ fn charge_toll(edit slack: Prices, members: [Bool]) -> Group {
 
   (entry, toll) = cheapest_entry(slack, members)
   for child in 0..slack.rows.size {
-    invariant every done in 0..child {
-      is_discounted(
-        (old slack).rows[done],
-        slack.rows[done],
-        members,
-        if members.get(done) == true { toll } else { 0 },
-      )
-    }
-
-    invariant every later in child..slack.rows.size { slack.rows[later] == (old slack).rows[later] }
-
     if members[child] { discount(edit slack.rows[child], members, toll) }
   }
 

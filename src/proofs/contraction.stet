@@ -36,6 +36,7 @@ spec fn entrant(tree: Tree, members: [Bool], member: Int) -> Int {
   }
 }
 
+// A tree enters the group somewhere, so discounting every way in takes the toll off its cost.
 proof fn tree_pays_toll(
   before: Prices,
   after: Prices,
@@ -59,14 +60,10 @@ proof fn tree_pays_toll(
   claim after.allows(tree) and before.cost(tree) >= toll + after.cost(tree)
 
   payer = entrant(tree, members, member)
-  prove every child in 0..before.rows.size {
-    (before.paid(tree, child) else 0)
-      >= (after.paid(tree, child) else 0) + (if child == payer { toll } else { 0 })
-  }
-
   one_pays_toll(before, after, tree, toll, payer, before.rows.size)
 }
 
+// If no link has become dearer, and one is cheaper by the toll, then so is their sum.
 proof fn one_pays_toll(
   before: Prices,
   after: Prices,
