@@ -31,3 +31,5 @@
 - Only the new tree's links are marked. A fresh coinage counts as a link, so it can be marked too.
 - Siblings, and separate families, are drawn in order of their earliest dates, and then their latest.
 - If the old module's tree breaks rule 1, 2 or 3, the command says so and prints neither tree.
+- A price is judged by its value, so 2.0 counts as 2. Any other, such as 2.5, is never rounded: the
+  command names the link and prints neither tree.

@@ -51,7 +51,9 @@ date is a year, a month or a day: `2009`, `2009-03` or `2009-03-14`. Python pric
 link, so 300 spellings take a few seconds, and 1,500 about two minutes.
 
 The exit code is 1 for a mistake in the input, 2 for a wrong option or a file that can't be read, 3
-if output was lost, and 4 if the old module raised an exception or gave a tree that breaks a rule.
+if output was lost, and 4 if the old module raised an exception, called `sys.exit`, gave a price that
+isn't a whole number from 0 to 2^32 - 1, or gave a tree that breaks a rule. An old module that can't
+be imported gives 2, and one that crashes Python gives 101, each with a trace.
 
 ## What's proved, checked and tested
 
