@@ -1,3 +1,6 @@
+import ./model { RandomModule, all_cheapest, random_spellings }
+import ./prices { Price, Row }
+
 fn compare_rows(rows: Str) -> Comparison {
   compare(spellings.parse("spelling,earliest,latest\n{rows}"))
 }
@@ -46,4 +49,35 @@ test "any list of spellings can be compared, and its order doesn't change the lo
   forward = compare_rows(rows.values().join("\n"))
   backward = compare_rows(rows.values().reversed().join("\n"))
   expect forward.priced.total(forward.new_tree) == backward.priced.total(backward.new_tree)
+}
+
+fn quoted_row(words: [Spelling], word: Spelling) -> Row {
+  var parents = List<Price?>()
+  for parent in words {
+    is_ruled_out = parent == word or word.first_seen.latest < parent.first_seen.earliest
+    parents.push(if is_ruled_out { none } else { OldModule.change_price(parent.text, word.text) })
+  }
+
+  Row { coinage: OldModule.coinage_price(word.text), parents }
+}
+
+test "the prices and the old tree are the old module's, and the rest is what trying every tree finds" {
+  for seed in 0..600 {
+    with OldModule = RandomModule { seed: u64(seed) } {
+      words = random_spellings(u64(seed), seed % 7)
+      both = compare(words)
+      expect both.priced.rows == words.map(word => quoted_row(words, word))
+      for child, parent in OldModule.attach_in_date_order(words) {
+        expect both.old_tree.origins[child] == (parent.map(at => Origin.parent(at)) else :coinage)
+      }
+
+      best = all_cheapest(both.priced)
+      expect best.has(both.new_tree.origins)
+      for child, others in both.alternatives {
+        listed = others + [both.new_tree.origins[child]]
+        expect Set.of(listed) == Set.of(best.map(origins => origins[child]))
+        expect Set.of(listed).size == listed.size
+      }
+    }
+  }
 }

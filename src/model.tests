@@ -1,6 +1,8 @@
 // A slow, plain model for the tests, which tries every way to give each spelling an origin.
 import random
+import ./old_module { OldModule }
 import ./prices { Price, Prices, Row }
+import ./spellings { Spelling }
 import ./trees { Origin }
 
 // A narrow spread of prices makes many ties, and a wide one makes cycles within cycles.
@@ -52,4 +54,42 @@ pub fn all_cheapest(priced: Prices) -> List<List<Origin>> {
 
   lowest = choices.map(choice => choice.cost).min()
   choices.filter(choice => choice.cost == lowest).map(choice => choice.origins)
+}
+
+// Ranges that often tie, nest and chain. Each spelling is a letter, and they're in no order.
+pub fn random_spellings(seed: u64, count: Size) -> List<Spelling> {
+  var rng = random.new(seed), letters = "abcdefghijkl".char_list()
+  rng.shuffle(edit letters)
+  var source = "spelling,earliest,latest\n"
+  for letter in letters[..count] {
+    (one, other) = (2000 + rng.below(5), 2000 + rng.below(5))
+    source += "{letter},{min(one, other)},{max(one, other)}\n"
+  }
+
+  spellings.parse(source)
+}
+
+// An old module with arbitrary low prices, and an arbitrary tree that keeps the rules.
+pub data RandomModule { seed: u64 }
+
+fn RandomModule.draw(self, question: Str, below: Int) -> Int {
+  var seed = @seed
+  for byte in question.bytes { seed = seed *% 257 +% u64(byte) }
+  var rng = random.new(seed)
+  rng.below(below)
+}
+
+pub RandomModule is OldModule {
+  fn coinage_price(self, word: Str) -> u32 { u32(1 + @draw(word, 4)) }
+
+  fn change_price(self, parent: Str, child: Str) -> u32 { u32(@draw("{parent}>{child}", 4)) }
+
+  fn attach_in_date_order(self, words: [Spelling]) -> List<Size?> {
+    List.filled_by(words.size, child => {
+      parent = @draw("parent of {child}", child + 1)
+      is_possible =
+        parent < child and words[parent].first_seen.earliest <= words[child].first_seen.latest
+      if is_possible { Size.of(parent) } else { none }
+    })
+  }
 }

@@ -1,3 +1,5 @@
+import ./model { RandomModule, random_spellings }
+import ./old_module { OldModule }
 import ./spellings
 
 fn render_rows(rows: Str) -> Text {
@@ -56,4 +58,131 @@ test "a grandparent that's definitely later gets a caution" {
   expect render_rows("so,2010,2010\nsoo,2000,2010\nsooo,2000,2000")
     .ends_with("\n\nCaution: \"sooo\" descends from \"so\", which is definitely later.\n")
   expect not render_rows("so,2010,2010\nsoo,2000,2010\nsooo,2000,2010-01-01").contains("Caution")
+}
+
+test "a link's alternatives are all printed" {
+  expect render_rows("ab,2000,2000\nac,2000,2000\nad,2000,2000").ends_with("""
+    ab     2000  6  fresh coinage * or from "ac", or from "ad"
+    ├─ ac  2000  5  * or a fresh coinage, or from "ad"
+    └─ ad  2000  5  * or a fresh coinage, or from "ac"
+
+    {legend}
+    """)
+}
+
+test "each caution is printed, and names the nearest ancestor that's definitely later" {
+  rows = "so,2010,2010\nsoo,2005,2010\nsooo,2000,2005\nsoooo,2000,2000\nsooooo,2000,2000"
+  expect render_rows(rows).split_text("\n\n").last() == """
+    Caution: "sooo" descends from "so", which is definitely later.
+    Caution: "soooo" descends from "soo", which is definitely later.
+    Caution: "sooooo" descends from "soo", which is definitely later.
+
+    """
+}
+
+test "siblings are in order of their earliest dates, then their latest, then as listed" {
+  rows = "sop,2002,2003\nson,2001,2009\nsol,2001,2004\nsob,2001,2004\nso,2000,2000"
+  expect render_rows(rows).starts_with("""
+    Old tree, attached in date order: costs 22
+    so      2000          6  fresh coinage
+    ├─ sol  2001 to 2004  4
+    ├─ sob  2001 to 2004  4
+    ├─ son  2001 to 2009  4
+    └─ sop  2002 to 2003  4
+    """)
+}
+
+// A plain model of the report, which shares no code with it but the lining up of columns.
+data Drawing { both: Comparison, origins: List<Origin>, is_marked: Bool }
+
+fn Drawing.price(self, child: Size) -> Int {
+  row = @both.priced.rows[child]
+  :parent(parent) = @origins[child] else return row.coinage
+  row.parents[parent] else panic("the link has a price")
+}
+
+fn Drawing.cost(self) -> Int { List.filled_by(@origins.size, child => @price(child)).sum() }
+
+fn Drawing.remark(self, child: Size) -> List<Text> {
+  var parts = List<Text>(), others = List<Text>()
+  if @origins[child] == :coinage { parts.push("fresh coinage") }
+  if @both.alternatives[child].has(:coinage) { others.push("a fresh coinage") }
+  for parent, word in @both.spellings {
+    if @both.alternatives[child].has(:parent(parent)) { others.push("from \"{word.text}\"") }
+  }
+
+  if @is_marked and others.size > 0 { parts.push("* or {others.join(", or ")}") }
+  if parts.is_empty() { [] } else { [parts.join(" ")] }
+}
+
+// The rows for the spellings that have this origin, each followed by those for its descendants.
+fn Drawing.rows(self, origin: Origin, indent: Str) -> List<List<Text>> {
+  var siblings = List<(Text, Size)>(), rows = List<List<Text>>()
+  for child, word in @both.spellings {
+    dates = "{word.first_seen.earliest} {word.first_seen.latest}"
+    if @origins[child] == origin { siblings.push((dates, child)) }
+  }
+
+  for position, (_, child) in siblings.sorted() {
+    (branch, below) = if origin == :coinage {
+      ("", "")
+    } else if position < siblings.size - 1 {
+      ("├─ ", "│  ")
+    } else {
+      ("└─ ", "   ")
+    }
+
+    word = @both.spellings[child]
+    cells: List<Text> = ["{indent}{branch}{word.text}", word.dates, "{@price(child)}"]
+    rows.push(cells + @remark(child))
+    rows.append(@rows(:parent(child), "{indent}{below}"))
+  }
+
+  rows
+}
+
+fn Drawing.table(self) -> Text {
+  unicode.format_table(@rows(:coinage, ""), [:left, :left, :right])
+}
+
+// The nearest comes first.
+fn Drawing.ancestors(self, child: Size) -> List<Size> {
+  :parent(parent) = @origins[child] else return []
+  [parent] + @ancestors(parent)
+}
+
+fn Drawing.cautions(self) -> Text {
+  var text = ""
+  for child, word in @both.spellings {
+    ancestors = @ancestors(child).map(ancestor => @both.spellings[ancestor])
+    later = ancestors.first_where(other => word.first_seen.latest < other.first_seen.earliest)
+      else continue
+    text += "Caution: \"{word.text}\" descends from \"{later.text}\", which is definitely later.\n"
+  }
+
+  text
+}
+
+fn expected_report(both: Comparison) -> Text {
+  before = Drawing { both, origins: both.old_tree.origins, is_marked: false }
+  after = Drawing { both, origins: both.new_tree.origins, is_marked: true }
+  saving = before.cost() - after.cost()
+  change = if saving == 0 { "the same" } else { "{saving} less" }
+  paragraphs: List<Text> = [
+    "Old tree, attached in date order: costs {before.cost()}\n{before.table()}",
+    "New tree, the cheapest: costs {after.cost()}, which is {change}\n{after.table()}",
+    if after.table().contains("*") { legend } else { "" },
+    after.cautions(),
+  ]
+
+  paragraphs.filter(paragraph => not paragraph.is_empty()).join("\n")
+}
+
+test "the whole report is what a plain model draws" {
+  for seed in 0..1000 {
+    with OldModule = RandomModule { seed: u64(seed) } {
+      both = comparison.compare(random_spellings(u64(seed), seed % 13))
+      expect render(both) == expected_report(both)
+    }
+  }
 }
