@@ -2,7 +2,7 @@
 import ./cheapest { cheapest_tree }
 import ./old_module { OldModule }
 import ./prices { Prices }
-import ./pricing { price_links }
+import ./pricing { is_quoted, price_links }
 import ./spellings { Spelling }
 import ./ties { cheapest_origins }
 import ./trees { Origin, Tree }
@@ -31,6 +31,20 @@ pub spec fn fits(tree: Tree, spellings: [Spelling]) -> Bool {
   }
 }
 
+// The old module gave this tree when it was asked about these spellings.
+spec fn is_old_tree(tree: Tree, spellings: [Spelling]) -> Bool {
+  any OldModule.attach_in_date_order(asked) returned parents {
+    asked == spellings
+      and parents.size == tree.origins.size
+      and every child, origin in tree.origins {
+        match origin {
+          :coinage => parents[child] is none
+          :parent(parent) => parents[child] == parent
+        }
+      }
+  }
+}
+
 pub table OldTreeError | message: Str {
   not_a_tree           | "its tree has a cycle, or a parent that isn't in the list"
   misfit               | "its tree has the wrong number of spellings, or a parent that's later than its child"
@@ -38,6 +52,12 @@ pub table OldTreeError | message: Str {
 
 pub fn compare(spellings: [Spelling]) -> Comparison {
   claim if succeeds { result.spellings == spellings }
+
+  // The old tree, and every price that either tree pays, are the old module's own answers.
+  claim if succeeds { is_old_tree(result.old_tree, spellings) }
+  claim if succeeds {
+    every child, row in result.priced.rows { is_quoted(spellings, child, row) }
+  }
 
   old_tree = ask_for_old_tree(spellings)
   priced = price_links(spellings)
@@ -51,6 +71,8 @@ pub fn compare(spellings: [Spelling]) -> Comparison {
 }
 
 fn ask_for_old_tree(spellings: [Spelling]) -> Tree {
+  claim if succeeds { is_old_tree(result, spellings) }
+
   origins = OldModule.attach_in_date_order(spellings)
     .map(parent => if parent is some(position) { Origin.parent(position) } else { Origin.coinage })
   Tree.of(origins) else fail OldTreeError.not_a_tree

@@ -14,10 +14,32 @@ pub spec fn offers_possible_parents(spellings: [Spelling], child: Int, row: Row)
     }
 }
 
+// Each price in the row is what the old module answered when it was asked about that very link.
+pub spec fn is_quoted(spellings: [Spelling], child: Int, row: Row) -> Bool {
+  0 <= child < spellings.size
+    and row.parents.size == spellings.size
+    and (any OldModule.coinage_price(word) returned quote {
+      word == spellings[child].text and quote == row.coinage
+    })
+    and every parent, offer in row.parents {
+      if offer is some(price) { is_quote(spellings[parent], spellings[child], price) }
+    }
+}
+
+pub spec fn is_quote(parent: Spelling, child: Spelling, price: Int) -> Bool {
+  any OldModule.change_price(from, to) returned quote {
+    from == parent.text and to == child.text and quote == price
+  }
+}
+
 pub fn price_links(spellings: [Spelling]) -> Prices {
   claim if succeeds {
     result.rows.size == spellings.size
       and every child, row in result.rows { offers_possible_parents(spellings, child, row) }
+  }
+
+  claim if succeeds {
+    every child, row in result.rows { is_quoted(spellings, child, row) }
   }
 
   var rows = List<Row>()
@@ -27,6 +49,7 @@ pub fn price_links(spellings: [Spelling]) -> Prices {
 
 fn price_row(spellings: [Spelling], child: Size) -> Row {
   claim if succeeds { offers_possible_parents(spellings, child, result) }
+  claim if succeeds { is_quoted(spellings, child, result) }
 
   word = spellings[child]
   var parents = List<Price?>()
