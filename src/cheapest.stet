@@ -5,6 +5,7 @@ import ./trees { Origin, Tree }
 
 // Of several equally cheap trees, this picks one that keeps the most of the `preferred` origins.
 pub fn cheapest_tree(priced: Prices, preferred: [Origin] = []) -> Tree {
+  proved require priced.is_square()
   claim priced.allows(result)
   claim every rival: Tree {
     if priced.allows(rival) { priced.cost(result) <= priced.cost(rival) }
@@ -24,6 +25,9 @@ pub fn cheapest_tree(priced: Prices, preferred: [Origin] = []) -> Tree {
 // Adds 1 to each link that isn't preferred, after scaling the prices up so far that all of those
 // together can only break a tie.
 fn favoring(priced: Prices, preferred: [Origin]) -> Prices {
+  proved require priced.is_square()
+  claim result.is_square()
+
   scale = priced.rows.size + 1
   var rows = List<Row>()
   for child, row in priced.rows {

@@ -3,10 +3,10 @@
 // Any tree has to enter any group of spellings at least once, by a coinage or from a parent outside
 // it. So it pays at least the price of the cheapest way in, which is the group's *toll*. That's
 // taken off every way in, and what's left of a link's price is its *slack*.
-part proofs/contraction
+part proofs/contraction, proofs/nesting
 
 import ./prices { Price, Prices, Row }
-import ./trees { Origin, Tree }
+import ./trees { Origin, Subset, Tree }
 
 pub data Link { child: Size, origin: Origin }
 
@@ -27,6 +27,11 @@ pub fn is_outside(members: [Bool], origin: Origin) -> Bool {
 }
 
 pub fn contract(priced: Prices) -> Contraction {
+  proved require priced.is_square()
+  claim never panics
+  claim terminates
+  claim result.slack.rows.size == priced.rows.size and result.is_complete()
+
   // No tree costs less than the tolls.
   claim every tree: Tree {
     if priced.allows(tree) { priced.cost(tree) >= result.groups.sum(group => group.toll) }
@@ -37,15 +42,40 @@ pub fn contract(priced: Prices) -> Contraction {
   var groups = List<Group>(), slack = priced
   var outermost: List<Size?> = List.filled(priced.rows.size, none)
   for spelling in 0..priced.rows.size {
-    invariant is_charged(priced, slack, groups.sum(group => group.toll))
+    invariant is_under_way(priced, groups, slack, outermost)
+    invariant every other in 0..priced.rows.size {
+      (last_around(groups, other) >= 0) == (other < spelling)
+    }
+
+    invariant every set: Subset { not is_loop(groups, set) }
 
     var members = List.filled_by(priced.rows.size, other => other == spelling)
     loop {
+      invariant is_under_way(priced, groups, slack, outermost)
+      invariant members.size == priced.rows.size
+        and members[spelling]
+        and can_follow(groups, members)
+      invariant every other in 0..priced.rows.size {
+        (last_around(groups, other) >= 0 or members[other]) == (other <= spelling)
+      }
+
+      invariant every set: Subset {
+        if is_loop(groups, set) { meets(set, members) }
+      }
+
+      decreases members.count(is_member => not is_member)
+
+      spec (earlier, before) = (groups, slack)
       for member, is_member in members {
         if is_member { outermost[member] = groups.size }
       }
 
       groups.push(charge_toll(edit slack, members))
+      proof {
+        add_group(earlier, groups[earlier.size], groups, priced.rows.size)
+        add_toll(priced, earlier, before, groups[earlier.size], slack)
+      }
+
       members = cycle_through(groups.size - 1, groups, outermost) else break
     }
   }
@@ -56,37 +86,99 @@ pub fn contract(priced: Prices) -> Contraction {
 // Follows the entries back from the newest group. If they lead round to it, this returns all the
 // spellings on the way. There can be no other cycle, as each is merged when it closes.
 fn cycle_through(newest: Size, groups: [Group], outermost: [Size?]) -> List<Bool>? {
+  proved require newest == groups.size - 1
+  proved require is_nested(groups, outermost.size) and tracks_outermost(outermost, groups)
+  proved require every set: Subset {
+    if is_loop(groups, set) { visits(groups, set, newest) }
+  }
+
+  claim if result is some(members) {
+    members.size == outermost.size
+      and can_follow(groups, members)
+      and every spelling, is_member in members {
+        (if is_member { last_around(groups, spelling) >= 0 })
+          and (if groups[newest].has(spelling) { is_member })
+      }
+  }
+
+  claim if result is some(members) {
+    members.count(is_member => not is_member)
+      < groups[newest].members.count(is_member => not is_member)
+  }
+
+  claim every set: Subset {
+    if is_loop(groups, set) { result is some(members) and meets(set, members) }
+  }
+
+  claim never panics
+  claim terminates
+
   var is_on_cycle = List.filled(groups.size, false), current = newest
   while not is_on_cycle[current] {
+    invariant is_on_cycle.size == groups.size and current < groups.size
+    invariant current == newest or is_on_cycle[newest]
+    invariant every index, is_on in is_on_cycle {
+      if is_on {
+        groups[index].entry.origin is :parent(parent)
+          and last_around(groups, parent) >= 0
+          and (last_around(groups, parent) == current or is_on_cycle[last_around(groups, parent)])
+      }
+    }
+
+    invariant every set: Subset {
+      if is_loop(groups, set) {
+        visits(groups, set, current) and every index, is_on in is_on_cycle {
+          if is_on { visits(groups, set, index) }
+        }
+      }
+    }
+
+    decreases is_on_cycle.count(is_on => not is_on)
+
     is_on_cycle[current] = true
     :parent(parent) = groups[current].entry.origin else return none
     current = try outermost[parent]
   }
 
-  outermost.map(group => group is some(index) and is_on_cycle[index])
+  members = outermost.map(group => group is some(index) and is_on_cycle[index])
+  proof cycle_can_follow(groups, is_on_cycle, members)
+  members
 }
 
 fn charge_toll(edit slack: Prices, members: [Bool]) -> Group {
-  claim is_charged(old slack, slack, result.toll)
+  proved require slack.is_square() and members.size == slack.rows.size and members.has(true)
+  claim is_tolled(old slack, slack, members, result.toll) and slack.is_square()
+  claim result.members == members and result.is_way_in(result.entry)
+  claim (old slack).offer(result.entry.child, result.entry.origin) == result.toll
+  claim never panics
 
   (entry, toll) = cheapest_entry(slack, members)
   for child in 0..slack.rows.size {
-    if members[child] { discount(edit slack.rows[child], members, toll) }
-  }
-
-  prove every tree: Tree {
-    if (old slack).allows(tree) {
-      slack.allows(tree) and (old slack).cost(tree) >= toll + slack.cost(tree)
+    invariant slack.rows.size == old slack.rows.size and slack.is_square()
+    invariant every done in 0..slack.rows.size {
+      if done < child and members[done] {
+        is_discounted(old slack.rows[done], slack.rows[done], members, toll)
+      } else {
+        slack.rows[done] == old slack.rows[done]
+      }
     }
-  } by {
-    tree_pays_toll(old slack, slack, members, toll, entry.child, tree)
+
+    if members[child] { discount(edit slack.rows[child], members, toll) }
   }
 
   Group { members, entry, toll }
 }
 
 fn cheapest_entry(slack: Prices, members: [Bool]) -> (Link, Price) {
+  proved require slack.is_square() and members.size == slack.rows.size and members.has(true)
   claim result.0.child < slack.rows.size and members.get(result.0.child) == true
+  claim is_outside(members, result.0.origin)
+  claim slack.offer(result.0.child, result.0.origin) == result.1
+  claim every child, row in slack.rows {
+    if members[child] { can_pay(row, members, result.1) }
+  }
+
+  claim never panics
 
   first = members.find(true) else panic("a group has a member")
   var entry = Link { child: first, origin: :coinage }, toll = slack.rows[first].coinage
@@ -103,6 +195,11 @@ fn cheapest_entry(slack: Prices, members: [Bool]) -> (Link, Price) {
 }
 
 fn cheapest_outside(row: Row, members: [Bool]) -> (Origin, Price) {
+  proved require row.parents.size == members.size
+  claim is_outside(members, result.0) and row.price(result.0) == result.1
+  claim can_pay(row, members, result.1)
+  claim never panics
+
   var origin = Origin.coinage, lowest = row.coinage
   for parent, offer in row.parents {
     if not members[parent] and offer is some(price) and price < lowest {
@@ -115,7 +212,9 @@ fn cheapest_outside(row: Row, members: [Bool]) -> (Origin, Price) {
 }
 
 fn discount(edit row: Row, members: [Bool], toll: Price) {
-  claim is_discounted(old row, row, members, toll)
+  proved require row.parents.size == members.size and can_pay(row, members, toll)
+  claim is_discounted(old row, row, members, toll) and row.parents.size == members.size
+  claim never panics
 
   row.coinage -= toll
   for parent in 0..row.parents.size {

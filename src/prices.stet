@@ -16,6 +16,15 @@ pub fn Row.price(self, origin: Origin) -> Price? {
 
 pub data Prices { rows: List<Row> }
 
+// Each row has a place for each spelling.
+pub spec fn Prices.is_square(self) -> Bool {
+  every row in @rows { row.parents.size == @rows.size }
+}
+
+pub spec fn Prices.offer(self, child: Int, origin: Origin) -> Int? {
+  try (try @rows.get(child)).price(origin)
+}
+
 // Whether the tree is of these spellings, and uses only links that have a price.
 pub fn Prices.allows(self, tree: Tree) -> Bool {
   tree.origins.size == @rows.size

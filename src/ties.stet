@@ -10,6 +10,8 @@ import ./trees { Origin }
 
 // Each spelling's list begins with its coinage, if that's in it, and has its parents in order.
 pub fn cheapest_origins(priced: Prices) -> List<List<Origin>> {
+  proved require priced.is_square()
+
   contracted = contract(priced)
   rows = contracted.slack.rows
   tight_parents = Graph.of(rows, (edit links, row) => {

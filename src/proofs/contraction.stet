@@ -10,6 +10,13 @@ spec fn is_charged(before: Prices, after: Prices, tolls: Int) -> Bool {
   }
 }
 
+// No link from outside the group costs less than `toll`.
+spec fn can_pay(row: Row, members: [Bool], toll: Int) -> Bool {
+  row.coinage >= toll and every parent, offer in row.parents {
+    if members.get(parent) != true and offer is some(price) { price >= toll }
+  }
+}
+
 // The links from outside the group have become cheaper by `toll`, and nothing else has changed.
 spec fn is_discounted(before: Row, after: Row, members: [Bool], toll: Int) -> Bool {
   every origin: Origin {
@@ -19,6 +26,46 @@ spec fn is_discounted(before: Row, after: Row, members: [Bool], toll: Int) -> Bo
     } else {
       after.price(origin) is none
     }
+  }
+}
+
+// The same, for each member's row. The other rows haven't changed.
+spec fn is_tolled(before: Prices, after: Prices, members: [Bool], toll: Int) -> Bool {
+  after.rows.size == before.rows.size and every child, row in before.rows {
+    is_discounted(
+      row,
+      after.rows[child],
+      members,
+      if members.get(child) == true { toll } else { 0 },
+    )
+  }
+}
+
+// What `contract` knows between one group and the next.
+spec fn is_under_way(priced: Prices, groups: [Group], slack: Prices, outermost: [Size?]) -> Bool {
+  slack.rows.size == priced.rows.size
+    and slack.is_square()
+    and is_charged(priced, slack, groups.sum(group => group.toll))
+    and is_nested(groups, priced.rows.size)
+    and has_tight_entries(groups, slack)
+    and outermost.size == priced.rows.size
+    and tracks_outermost(outermost, groups)
+}
+
+proof fn add_toll(priced: Prices, earlier: [Group], before: Prices, group: Group, after: Prices) {
+  require is_charged(priced, before, earlier.sum(other => other.toll))
+  require has_tight_entries(earlier, before)
+  require is_tolled(before, after, group.members, group.toll) and group.is_way_in(group.entry)
+  require before.offer(group.entry.child, group.entry.origin) == group.toll
+  claim is_charged(priced, after, (earlier + [group]).sum(other => other.toll))
+  claim has_tight_entries(earlier + [group], after)
+
+  prove every tree: Tree {
+    if before.allows(tree) {
+      after.allows(tree) and before.cost(tree) >= group.toll + after.cost(tree)
+    }
+  } by {
+    tree_pays_toll(before, after, group.members, group.toll, group.entry.child, tree)
   }
 }
 
@@ -45,17 +92,8 @@ proof fn tree_pays_toll(
   member: Int,
   tree: Tree,
 ) {
-  require toll >= 0 and after.rows.size == before.rows.size
+  require toll >= 0 and is_tolled(before, after, members, toll)
   require 0 <= member < before.rows.size and members.get(member) == true
-  require every child, row in before.rows {
-    is_discounted(
-      row,
-      after.rows[child],
-      members,
-      if members.get(child) == true { toll } else { 0 },
-    )
-  }
-
   require before.allows(tree)
   claim after.allows(tree) and before.cost(tree) >= toll + after.cost(tree)
 
