@@ -26,17 +26,49 @@ pub fn is_outside(members: [Bool], origin: Origin) -> Bool {
   }
 }
 
+pub spec fn Contraction.tolls(self) -> Int { @groups.sum(group => group.toll) }
+
+// No link has any slack, and no toll is paid twice.
+pub spec fn Contraction.is_tight(self, origins: [Origin]) -> Bool {
+  origins.size == @slack.rows.size
+    and (every child, origin in origins { @slack.offer(child, origin) == 0 })
+    and pays_once(@groups, origins)
+}
+
+pub spec fn pays_once(groups: [Group], origins: [Origin]) -> Bool {
+  every group in groups { group.toll == 0 or group.has_one_entrant(origins) }
+}
+
+pub spec fn Group.has_one_entrant(self, origins: [Origin]) -> Bool {
+  every one in 0..origins.size {
+    every other in 0..origins.size {
+      if @has_entrant(origins, one) and @has_entrant(origins, other) { one == other }
+    }
+  }
+}
+
+// An *entrant* is a member whose origin is outside the group.
+pub spec fn Group.has_entrant(self, origins: [Origin], child: Int) -> Bool {
+  @has(child) and origins.get(child) is some(origin) and not @has_parent(origin)
+}
+
 pub fn contract(priced: Prices) -> Contraction {
   proved require priced.is_square()
   claim never panics
   claim terminates
   claim result.slack.rows.size == priced.rows.size and result.is_complete()
 
-  // No tree costs less than the tolls.
+  // No tree costs less than the tolls, and the tight ones are those that cost no more.
   claim every tree: Tree {
-    if priced.allows(tree) { priced.cost(tree) >= result.groups.sum(group => group.toll) }
+    if priced.allows(tree) { priced.cost(tree) >= result.tolls() }
   } by {
-    cost_is_not_negative(result.slack, tree)
+    cost_is_slack(result.slack, tree, priced.rows.size)
+  }
+
+  claim every tree: Tree {
+    result.is_tight(tree.origins) == (priced.allows(tree) and priced.cost(tree) == result.tolls())
+  } by {
+    cost_is_slack(result.slack, tree, priced.rows.size)
   }
 
   var groups = List<Group>(), slack = priced

@@ -1,12 +1,16 @@
-// Why no tree costs less than the tolls.
+// Why no tree costs less than the tolls, and which trees cost just that.
 part of contraction
 
-// Every tree is still allowed, and has become cheaper by at least `tolls`.
-spec fn is_charged(before: Prices, after: Prices, tolls: Int) -> Bool {
+// The same trees are allowed, and each has become cheaper by the tolls, or by more if it paid one
+// of them twice.
+spec fn is_charged(before: Prices, after: Prices, groups: [Group]) -> Bool {
+  tolls = groups.sum(group => group.toll)
   every tree: Tree {
-    if before.allows(tree) {
-      after.allows(tree) and before.cost(tree) >= tolls + after.cost(tree)
-    }
+    before.allows(tree) == after.allows(tree)
+      and if before.allows(tree) {
+        before.cost(tree) >= tolls + after.cost(tree)
+          and (before.cost(tree) == tolls + after.cost(tree)) == pays_once(groups, tree.origins)
+      }
   }
 }
 
@@ -45,7 +49,7 @@ spec fn is_tolled(before: Prices, after: Prices, members: [Bool], toll: Int) -> 
 spec fn is_under_way(priced: Prices, groups: [Group], slack: Prices, outermost: [Size?]) -> Bool {
   slack.rows.size == priced.rows.size
     and slack.is_square()
-    and is_charged(priced, slack, groups.sum(group => group.toll))
+    and is_charged(priced, slack, groups)
     and is_nested(groups, priced.rows.size)
     and has_tight_entries(groups, slack)
     and outermost.size == priced.rows.size
@@ -53,74 +57,97 @@ spec fn is_under_way(priced: Prices, groups: [Group], slack: Prices, outermost: 
 }
 
 proof fn add_toll(priced: Prices, earlier: [Group], before: Prices, group: Group, after: Prices) {
-  require is_charged(priced, before, earlier.sum(other => other.toll))
+  require is_charged(priced, before, earlier)
   require has_tight_entries(earlier, before)
   require is_tolled(before, after, group.members, group.toll) and group.is_way_in(group.entry)
   require before.offer(group.entry.child, group.entry.origin) == group.toll
-  claim is_charged(priced, after, (earlier + [group]).sum(other => other.toll))
+  claim is_charged(priced, after, earlier + [group])
   claim has_tight_entries(earlier + [group], after)
 
   prove every tree: Tree {
-    if before.allows(tree) {
-      after.allows(tree) and before.cost(tree) >= group.toll + after.cost(tree)
-    }
+    before.allows(tree) == after.allows(tree)
+      and if before.allows(tree) {
+        before.cost(tree) >= group.toll + after.cost(tree)
+          and (before.cost(tree) == group.toll + after.cost(tree))
+            == (group.toll == 0 or group.has_one_entrant(tree.origins))
+      }
   } by {
-    tree_pays_toll(before, after, group.members, group.toll, group.entry.child, tree)
+    tree_pays_toll(before, after, group, tree)
+  }
+
+  prove every tree: Tree {
+    pays_once(earlier + [group], tree.origins)
+      == (pays_once(earlier, tree.origins)
+        and (group.toll == 0 or group.has_one_entrant(tree.origins)))
   }
 }
 
 // Follows a member's ancestors to one whose origin is outside the group.
-spec fn entrant(tree: Tree, members: [Bool], member: Int) -> Int {
-  require 0 <= member < tree.origins.size and members.get(member) == true
-  claim 0 <= result < tree.origins.size and members.get(result) == true
-  claim is_outside(members, tree.origins[result])
+pub spec fn entrant(tree: Tree, group: Group, member: Int) -> Int {
+  require 0 <= member < tree.origins.size and group.has(member)
+  claim 0 <= result < tree.origins.size and group.has_entrant(tree.origins, result)
+  claim tree.generations[result] <= tree.generations[member]
   decreases tree.generations[member]
 
-  if tree.origins[member] is :parent(parent) and members.get(parent) == true {
-    entrant(tree, members, parent)
+  if tree.origins[member] is :parent(parent) and group.has(parent) {
+    entrant(tree, group, parent)
   } else {
     member
   }
 }
 
 // A tree enters the group somewhere, so discounting every way in takes the toll off its cost.
-proof fn tree_pays_toll(
-  before: Prices,
-  after: Prices,
-  members: [Bool],
-  toll: Int,
-  member: Int,
-  tree: Tree,
-) {
-  require toll >= 0 and is_tolled(before, after, members, toll)
-  require 0 <= member < before.rows.size and members.get(member) == true
-  require before.allows(tree)
-  claim after.allows(tree) and before.cost(tree) >= toll + after.cost(tree)
+proof fn tree_pays_toll(before: Prices, after: Prices, group: Group, tree: Tree) {
+  require is_tolled(before, after, group.members, group.toll)
+  require group.entry.child < before.rows.size and group.has(group.entry.child)
+  claim before.allows(tree) == after.allows(tree)
+  claim if before.allows(tree) {
+    before.cost(tree) >= group.toll + after.cost(tree)
+      and (before.cost(tree) == group.toll + after.cost(tree))
+        == (group.toll == 0 or group.has_one_entrant(tree.origins))
+  }
 
-  payer = entrant(tree, members, member)
-  one_pays_toll(before, after, tree, toll, payer, before.rows.size)
+  if before.allows(tree) {
+    payer = entrant(tree, group, group.entry.child)
+    entrants_pay_toll(before, after, group, tree, payer, before.rows.size)
+  }
 }
 
-// If no link has become dearer, and one is cheaper by the toll, then so is their sum.
-proof fn one_pays_toll(
+// The same, for the first `count` spellings. `payer` is one entrant, and any other pays too.
+proof fn entrants_pay_toll(
   before: Prices,
   after: Prices,
+  group: Group,
   tree: Tree,
-  toll: Int,
   payer: Int,
   count: Int,
 ) {
-  require payer >= 0
+  spec saving = range_list(0, count).sum(child => before.paid(tree, child) else 0)
+    - range_list(0, count).sum(child => after.paid(tree, child) else 0)
+  spec least = if payer < count { group.toll } else { 0 }
+
+  require payer >= 0 and group.has_entrant(tree.origins, payer)
   require every child in 0..count {
     (before.paid(tree, child) else 0)
-      >= (after.paid(tree, child) else 0) + (if child == payer { toll } else { 0 })
+      == (after.paid(tree, child) else 0)
+        + (if group.has_entrant(tree.origins, child) { group.toll } else { 0 })
   }
 
-  claim range_list(0, count).sum(child => before.paid(tree, child) else 0)
-    >= range_list(0, count).sum(child => after.paid(tree, child) else 0)
-      + (if payer < count { toll } else { 0 })
+  claim saving >= least
+  claim (saving == least)
+    == (group.toll == 0
+      or every child in 0..count { child == payer or not group.has_entrant(tree.origins, child) })
 
-  if count > 0 { one_pays_toll(before, after, tree, toll, payer, count - 1) }
+  if count > 0 {
+    entrants_pay_toll(before, after, group, tree, payer, count - 1)
+  }
 }
 
-proof fn cost_is_not_negative(priced: Prices, tree: Tree) { claim priced.cost(tree) >= 0 }
+// No price is negative, so links only cost nothing together if each costs nothing.
+proof fn cost_is_slack(slack: Prices, tree: Tree, count: Int) {
+  spec cost = range_list(0, count).sum(child => slack.paid(tree, child) else 0)
+  claim cost >= 0
+  claim (cost == 0) == every child in 0..count { (slack.paid(tree, child) else 0) == 0 }
+
+  if count > 0 { cost_is_slack(slack, tree, count - 1) }
+}
