@@ -1,4 +1,6 @@
 // Finds a minimum spanning arborescence: the cheapest tree with one origin for each spelling.
+part proofs/cheapest
+
 import ./contraction { contract }
 import ./expansion { expand }
 import ./prices { Price, Prices, Row }
@@ -6,32 +8,38 @@ import ./trees { Origin, Tree }
 
 // Of several equally cheap trees, this picks one that keeps the most of the `preferred` origins.
 pub fn cheapest_tree(priced: Prices, preferred: [Origin] = []) -> Tree {
-  proved require priced.is_square()
-  claim priced.allows(result)
+  proved require priced.is_within_limits()
+  claim priced.is_cheapest(result)
   claim every rival: Tree {
-    if priced.allows(rival) { priced.cost(result) <= priced.cost(rival) }
+    if priced.is_cheapest(rival) {
+      rival.count_shared(preferred) <= result.count_shared(preferred)
+    }
   }
 
-  tree = expand(contract(favoring(priced, preferred)))
+  claim never panics
+  claim terminates
 
-  // The tolls are proved to be a lower bound, so this check leaves no doubt about the tree.
-  tolls = contract(priced).groups.sum(group => group.toll)
-  if not priced.allows(tree) or priced.total(tree) != tolls {
-    panic("the tree costs exactly the tolls")
-  }
-
+  weighted = favoring(priced, preferred)
+  tree = expand(contract(weighted))
+  proof weights_only_break_ties(priced, weighted, preferred, tree)
   tree
 }
 
 // Adds 1 to each link that isn't preferred, after scaling the prices up so far that all of those
 // together can only break a tie.
 fn favoring(priced: Prices, preferred: [Origin]) -> Prices {
-  proved require priced.is_square()
-  claim result.is_square()
+  proved require priced.is_within_limits()
+  claim result.is_square() and is_weighted(priced, result, preferred)
+  claim never panics
 
   scale = priced.rows.size + 1
   var rows = List<Row>()
   for child, row in priced.rows {
+    invariant rows.size == child
+    invariant every done, weighted in rows {
+      is_weighted_row(priced.rows[done], weighted, scale, preferred.get(done))
+    }
+
     favorite = preferred.get(child)
     parents = List.filled_by(row.parents.size, parent => {
       row.parents[parent].map(price => weigh(price, scale, favorite == Origin.parent(parent)))

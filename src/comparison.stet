@@ -21,6 +21,12 @@ pub type Comparison {
       @priced.allows(rival) and @priced.cost(@new_tree) <= @priced.cost(rival)
     }
   }
+  // Of the cheapest trees, none keeps more of the old tree's links.
+  claim every rival: Tree {
+    if fits(rival, @spellings) and @priced.cost(rival) == @priced.cost(@new_tree) {
+      rival.count_shared(@old_tree.origins) <= @new_tree.count_shared(@old_tree.origins)
+    }
+  }
 
 // Each spelling has one origin, and no parent is definitely later than its child.
 pub spec fn fits(tree: Tree, spellings: [Spelling]) -> Bool {
@@ -51,6 +57,7 @@ pub table OldTreeError | message: Str {
 }
 
 pub fn compare(spellings: [Spelling]) -> Comparison {
+  require spellings.size <= prices.max_spellings
   claim if succeeds { result.spellings == spellings }
 
   // The old tree, and every price that either tree pays, are the old module's own answers.

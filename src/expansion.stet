@@ -11,32 +11,24 @@ pub fn expand(contracted: Contraction) -> Tree {
   claim never panics
   claim terminates
 
-  origins =
-    List.filled_by(contracted.slack.rows.size, spelling => origin_of(contracted.groups, spelling))
+  origins = List.filled_by(contracted.slack.rows.size, spelling => origin_of(contracted, spelling))
   proof expansion_is_a_tight_tree(contracted, origins)
   Tree.of(origins) else panic("each cycle is broken where it's entered")
 }
 
 // The innermost group around a spelling is the spelling alone, so its link is the way into that.
-fn origin_of(groups: [Group], spelling: Size) -> Origin {
-  proved require every group in groups {
-    spelling < group.members.size and group.entry.child < group.members.size
-  }
-
-  proved require every one in groups {
-    every other in groups { one.members.size == other.members.size }
-  }
-
-  proved require last_around(groups, spelling) >= 0
+fn origin_of(contracted: Contraction, spelling: Size) -> Origin {
+  spec groups = contracted.groups
+  proved require contracted.is_complete() and spelling < contracted.slack.rows.size
   claim result == origin_within(groups, groups.size, none, spelling)
   claim never panics
 
   var way_in: Link? = none
-  for index, group in reverse groups {
+  for index, group in reverse contracted.groups {
     invariant origin_within(groups, index, way_in, spelling)
       == origin_within(groups, groups.size, none, spelling)
     invariant if way_in is some(link) {
-      link.child < groups[0].members.size
+      link.child < contracted.slack.rows.size
     } else {
       last_around(groups, spelling) < index
     }

@@ -21,6 +21,18 @@ pub spec fn Prices.is_square(self) -> Bool {
   every row in @rows { row.parents.size == @rows.size }
 }
 
+// Far more than fit in memory, as each has a row of that many prices. With no more than this, and
+// prices that fit a u32, no sum overflows.
+pub const max_spellings = (1 << 31) - 1
+
+pub spec fn Prices.is_within_limits(self) -> Bool {
+  @is_square() and @rows.size <= max_spellings and every row in @rows { row.is_within_limits() }
+}
+
+pub spec fn Row.is_within_limits(self) -> Bool {
+  @coinage <= u32.max_value() and every offer in @parents { (offer else 0) <= u32.max_value() }
+}
+
 pub spec fn Prices.offer(self, child: Int, origin: Origin) -> Int? {
   try (try @rows.get(child)).price(origin)
 }
@@ -29,6 +41,13 @@ pub spec fn Prices.offer(self, child: Int, origin: Origin) -> Int? {
 pub fn Prices.allows(self, tree: Tree) -> Bool {
   tree.origins.size == @rows.size
     and every child, row in @rows { row.price(tree.origins[child]) is not none }
+}
+
+// No tree that's allowed costs less than this one, which is allowed.
+pub spec fn Prices.is_cheapest(self, tree: Tree) -> Bool {
+  @allows(tree) and every rival: Tree {
+    if @allows(rival) { @cost(tree) <= @cost(rival) }
+  }
 }
 
 // What a tree costs, if it's allowed.

@@ -39,7 +39,7 @@ pub fn price_links(spellings: [Spelling]) -> Prices {
   }
 
   claim if succeeds {
-    every child, row in result.rows { is_quoted(spellings, child, row) }
+    every child, row in result.rows { is_quoted(spellings, child, row) and row.is_within_limits() }
   }
 
   var rows = List<Row>()
@@ -49,7 +49,9 @@ pub fn price_links(spellings: [Spelling]) -> Prices {
 
 fn price_row(spellings: [Spelling], child: Size) -> Row {
   claim if succeeds { offers_possible_parents(spellings, child, result) }
-  claim if succeeds { is_quoted(spellings, child, result) }
+  claim if succeeds {
+    is_quoted(spellings, child, result) and result.is_within_limits()
+  }
 
   word = spellings[child]
   var parents = List<Price?>()

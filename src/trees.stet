@@ -80,6 +80,11 @@ fn count_ancestors(origins: [Origin], child: Size) -> Size {
   origins.size
 }
 
+// How many of the tree's links are among `others`.
+pub spec fn Tree.count_shared(self, others: [Origin]) -> Int {
+  range_list(0, @origins.size).count(child => @origins.get(child) == others.get(child))
+}
+
 // The spelling that's `steps` links above `child`, if its line goes back that far.
 pub spec fn Tree.ancestor(self, child: Int, steps: Int) -> Int? {
   if steps <= 0 { return child }
