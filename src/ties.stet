@@ -3,17 +3,24 @@
 // A tree costs exactly the tolls if none of its links has slack, and it enters each group that has
 // a toll just once. So a link into such a group is of use if it has no slack, and its parent can be
 // reached without passing through the group.
-part proofs/ties
+part proofs/ties, proofs/no_tie_is_missed
 
-import ./contraction { Contraction, Group, contract, is_outside }
+import ./contraction { Contraction, Group, contract, is_outside, keeps_whole }
+import ./expansion { expand }
 import ./prices { Prices, Row }
 import ./reach { Links, is_valid, leads, reached, reversed }
-import ./trees { Origin, Subset }
+import ./trees { Origin, Subset, Tree }
 
 // Each spelling's list begins with its coinage, if that's in it, and has its parents in order.
 pub fn cheapest_origins(priced: Prices) -> List<List<Origin>> {
   proved require priced.is_within_limits()
   claim result.size == priced.rows.size
+  claim every tree: Tree {
+    if priced.is_cheapest(tree) {
+      every child, found in result { found.has(tree.origins[child]) }
+    }
+  }
+
   claim never panics
   claim terminates
 
@@ -22,15 +29,21 @@ pub fn cheapest_origins(priced: Prices) -> List<List<Origin>> {
 
   // Each group is settled after those around it, which say where it can be approached from.
   groups = contracted.groups.filter(is_entered_once)
+  proof filter_keeps_layers(contracted, groups)
   var origins = tight_coinages(contracted.slack)
   for index, group in reverse groups {
     invariant origins.size == priced.rows.size
+    invariant misses_none(contracted, groups, index, origins)
 
     region = region_around(groups, index)
     is_reached = approaches(tight, group, region, origins)
+    spec step = Step { contracted, tight, groups, index, region, is_reached, before: origins }
     add_links(edit origins, tight, group, is_reached)
+    proof step_misses_none(step, origins)
   }
 
+  proof cheapest_trees_are_tight(priced, contracted)
+  proof nothing_is_missed(contracted, groups, origins)
   origins.map(found => found.sorted_by(origin => if origin is :parent(parent) {
     parent
   } else {

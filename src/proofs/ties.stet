@@ -93,3 +93,130 @@ spec fn is_extended(
           and leads(tight.parents, child, parent)))
   }
 }
+
+// The groups that a tight tree enters only once, with each after those that are inside it.
+spec fn is_layered(contracted: Contraction, groups: [Group]) -> Bool {
+  contracted.is_complete()
+    and (every group in groups {
+      contracted.groups.has(group) and (group.toll > 0 or is_single(group))
+    })
+    and (every group in contracted.groups {
+      if group.toll > 0 { groups.has(group) }
+    })
+    and (every spelling in 0..contracted.slack.rows.size {
+      any group in groups { is_single(group) and group.entry.child == spelling }
+    })
+    and is_inner_first(groups)
+}
+
+spec fn is_single(group: Group) -> Bool {
+  every spelling, is_member in group.members { is_member == (spelling == group.entry.child) }
+}
+
+spec fn is_inner_first(groups: [Group]) -> Bool {
+  every outer in 0..groups.size {
+    every inner in 0..outer { keeps_whole(groups[outer].members, groups[inner]) }
+  }
+}
+
+proof fn filter_keeps_order(groups: [Group]) {
+  require is_inner_first(groups)
+  claim is_inner_first(groups.filter(is_entered_once))
+
+  if groups.last() is some(last) {
+    earlier = groups[..groups.size - 1]
+    filter_keeps_order(earlier)
+    prove groups == earlier + [last]
+    prove every inner in earlier.filter(is_entered_once) { keeps_whole(last.members, inner) }
+  }
+}
+
+proof fn count_one_member(members: [Bool], member: Int) {
+  require 0 <= member < members.size and members[member]
+  claim (members.count(is_member => is_member) == 1)
+    == every other, is_member in members { is_member == (other == member) }
+
+  prove members.without(member).count(is_member => is_member)
+    == members.count(is_member => is_member) - 1
+}
+
+// The first group that a spelling is in is the spelling alone.
+proof fn has_own_group(groups: [Group], count: Int, index: Int, spelling: Int) {
+  require contraction.is_nested(groups, count)
+    and 0 <= index < groups.size
+    and groups[index].has(spelling)
+  claim any group in groups { is_single(group) and group.entry.child == spelling }
+  decreases index
+
+  inner = contraction.last_around(groups[..index], spelling)
+  prove contraction.can_follow(groups[..index], groups[index].members)
+  if inner >= 0 {
+    has_own_group(groups, count, inner, spelling)
+  } else {
+    prove is_single(groups[index])
+  }
+}
+
+proof fn filter_keeps_layers(contracted: Contraction, groups: [Group]) {
+  require contracted.is_complete() and groups == contracted.groups.filter(is_entered_once)
+  claim is_layered(contracted, groups)
+
+  all = contracted.groups
+  count = contracted.slack.rows.size
+  prove every outer in 0..all.size {
+    every inner in 0..outer { keeps_whole(all[outer].members, all[..outer][inner]) }
+  }
+
+  filter_keeps_order(all)
+  prove every group in all {
+    is_entered_once(group) == (group.toll > 0 or is_single(group))
+  } by {
+    count_one_member(group.members, group.entry.child)
+  }
+
+  prove every spelling in 0..count {
+    any group in groups { is_single(group) and group.entry.child == spelling }
+  } by {
+    has_own_group(all, count, contraction.last_around(all, spelling), spelling)
+  }
+}
+
+// Some tree is tight, so the tight trees are the cheapest.
+proof fn cheapest_trees_are_tight(priced: Prices, contracted: Contraction) {
+  require priced.is_square() and contracted == contract(priced)
+  claim every tree: Tree {
+    priced.is_cheapest(tree) == contracted.is_tight(tree.origins)
+  }
+
+  prove contracted.is_tight(expand(contracted).origins)
+}
+
+// One pass of the search, which settles the group at `index`.
+spec data Step {
+  contracted: Contraction,
+  tight: TightLinks,
+  groups: List<Group>,
+  index: Int,
+  region: List<Bool>,
+  is_reached: List<Bool>,
+  before: List<List<Origin>>,  // The origins that were found in the earlier passes.
+} where 0 <= index < groups.size
+
+spec fn Step.group(self) -> Group { @groups[@index] }
+
+spec fn Step.is_valid(self) -> Bool {
+  count = @contracted.slack.rows.size
+  @before.size == count
+    and @region.size == count
+    and @is_reached.size == count
+    and is_layered(@contracted, @groups)
+    and @tight.is_of(@contracted.slack)
+    and is_region(@groups, @index, @region)
+    and is_approach(@tight, @group(), @region, @before, @is_reached)
+}
+
+spec fn Step.gives(self, after: [List<Origin>]) -> Bool {
+  after.size == @before.size and every child, found in after {
+    is_extended(@before[child], found, @tight, @group(), @is_reached, child)
+  }
+}
