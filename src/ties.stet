@@ -3,13 +3,13 @@
 // A tree costs exactly the tolls if none of its links has slack, and it enters each group that has
 // a toll just once. So a link into such a group is of use if it has no slack, and its parent can be
 // reached without passing through the group.
-part proofs/ties, proofs/no_tie_is_missed
+part proofs/ties, proofs/grafting, proofs/no_tie_is_missed, proofs/each_tie_is_real
 
-import ./contraction { Contraction, Group, contract, is_outside, keeps_whole }
-import ./expansion { expand }
+import ./contraction { Contraction, Group, Link, contract, is_outside, keeps_whole }
+import ./expansion { expand, is_expanded, origin_within }
 import ./prices { Prices, Row }
 import ./reach { Links, is_valid, leads, reached, reversed }
-import ./trees { Origin, Subset, Tree }
+import ./trees { Origin, Subset, Tree, is_acyclic, is_trap }
 
 // Each spelling's list begins with its coinage, if that's in it, and has its parents in order.
 pub fn cheapest_origins(priced: Prices) -> List<List<Origin>> {
@@ -18,6 +18,12 @@ pub fn cheapest_origins(priced: Prices) -> List<List<Origin>> {
   claim every tree: Tree {
     if priced.is_cheapest(tree) {
       every child, found in result { found.has(tree.origins[child]) }
+    }
+  }
+
+  claim every child, found in result {
+    every origin in found {
+      any tree: Tree { priced.is_cheapest(tree) and tree.origins[child] == origin }
     }
   }
 
@@ -31,15 +37,22 @@ pub fn cheapest_origins(priced: Prices) -> List<List<Origin>> {
   groups = contracted.groups.filter(is_entered_once)
   proof filter_keeps_layers(contracted, groups)
   var origins = tight_coinages(contracted.slack)
+  prove every child, found in origins {
+    every origin in found { is_used(contracted, child, origin) }
+  } by {
+    coinages_are_used(contracted, groups, child)
+  }
+
   for index, group in reverse groups {
     invariant origins.size == priced.rows.size
-    invariant misses_none(contracted, groups, index, origins)
+    invariant misses_none(contracted, groups, index, origins) and are_all_used(contracted, origins)
 
     region = region_around(groups, index)
     is_reached = approaches(tight, group, region, origins)
     spec step = Step { contracted, tight, groups, index, region, is_reached, before: origins }
     add_links(edit origins, tight, group, is_reached)
     proof step_misses_none(step, origins)
+    proof step_adds_used_links(step, origins)
   }
 
   proof cheapest_trees_are_tight(priced, contracted)
