@@ -2,7 +2,7 @@
 import ./cheapest { cheapest_tree }
 import ./old_module { OldModule }
 import ./prices { Prices }
-import ./pricing { is_quoted, price_links }
+import ./pricing { is_quoted, offers_possible_parents, price_links }
 import ./spellings { Spelling }
 import ./ties { cheapest_origins }
 import ./trees { Origin, Tree }
@@ -25,6 +25,18 @@ pub type Comparison {
   claim every rival: Tree {
     if fits(rival, @spellings) and @priced.cost(rival) == @priced.cost(@new_tree) {
       rival.count_shared(@old_tree.origins) <= @new_tree.count_shared(@old_tree.origins)
+    }
+  }
+  // A link's alternatives are just the other origins that its spelling has in equally cheap trees.
+  claim @alternatives.size == @spellings.size
+  claim every child in 0..@alternatives.size {
+    every origin: Origin {
+      @alternatives[child].has(origin)
+        == (@new_tree.origins.get(child) != origin and any rival: Tree {
+          fits(rival, @spellings)
+            and @priced.cost(rival) == @priced.cost(@new_tree)
+            and rival.origins.get(child) == origin
+        })
     }
   }
 
@@ -66,22 +78,61 @@ pub fn compare(spellings: [Spelling]) -> Comparison {
     every child, row in result.priced.rows { is_quoted(spellings, child, row) }
   }
 
+  // An old tree that keeps the rules is never refused.
+  claim every tree: Tree {
+    if is_old_tree(tree, spellings) and fits(tree, spellings) { never fails OldTreeError }
+  }
+
   old_tree = ask_for_old_tree(spellings)
   priced = price_links(spellings)
   if not priced.allows(old_tree) { fail OldTreeError.misfit }
+  improve_on(old_tree, spellings, priced)
+}
+
+// All that's left to do once the old module has answered.
+fn improve_on(take old_tree: Tree, spellings: [Spelling], take priced: Prices) -> Comparison {
+  proved require priced.is_within_limits() and priced.allows(old_tree)
+  proved require priced.rows.size == spellings.size
+    and every child, row in priced.rows { offers_possible_parents(spellings, child, row) }
+  claim result.spellings == spellings
+    and result.priced == old priced
+    and result.old_tree == old old_tree
+  claim never panics
+  claim terminates
 
   new_tree = cheapest_tree(priced, preferred: old_tree.origins)
-  var alternatives = cheapest_origins(priced)
-  for child, chosen in new_tree.origins { alternatives[child].retain(origin => origin != chosen) }
-
+  alternatives = other_origins(cheapest_origins(priced), new_tree)
+  prove every rival: Tree { priced.allows(rival) == fits(rival, spellings) }
   Comparison { spellings, priced, old_tree, new_tree, alternatives }
+}
+
+fn other_origins(take origins: List<List<Origin>>, tree: Tree) -> List<List<Origin>> {
+  proved require origins.size == tree.origins.size
+  claim result.size == tree.origins.size
+  claim every child, others in result {
+    every origin: Origin {
+      others.has(origin) == (origin != tree.origins[child] and (old origins)[child].has(origin))
+    }
+  }
+
+  for child, chosen in tree.origins { origins[child].retain(origin => origin != chosen) }
+  origins
 }
 
 fn ask_for_old_tree(spellings: [Spelling]) -> Tree {
   claim if succeeds { is_old_tree(result, spellings) }
+  claim every tree: Tree {
+    if is_old_tree(tree, spellings) { succeeds and result.origins == tree.origins }
+  }
 
   origins = OldModule.attach_in_date_order(spellings)
     .map(parent => if parent is some(position) { Origin.parent(position) } else { Origin.coinage })
+  prove every tree: Tree {
+    if tree.origins == origins { trees.is_acyclic(origins) }
+  } by {
+    trees.tree_is_acyclic(tree)
+  }
+
   Tree.of(origins) else fail OldTreeError.not_a_tree
 }
 

@@ -8,6 +8,12 @@ pub type Price = Int where it >= 0
 pub data Row { coinage: Price, parents: List<Price?> }
 
 pub fn Row.price(self, origin: Origin) -> Price? {
+  // The code and the claims about costs both rely on this.
+  claim if origin is :coinage { result == @coinage }
+  claim if origin is :parent(parent) {
+    if parent < @parents.size { result == @parents[parent] } else { result is none }
+  }
+
   match origin {
     :coinage => @coinage
     :parent(parent) => try @parents.get(parent)

@@ -1,4 +1,4 @@
-// Why Tree.of accepts any origins that have no cycle.
+// Why Tree.of accepts any origins that have no cycle, which those of any tree don't.
 part of trees
 
 // How many ancestors a spelling has, counting no further than `limit`.
@@ -91,4 +91,24 @@ proof fn parent_is_shallower(origins: [Origin], child: Int) {
   few_are_deep(origins, origins.size)
   prove not deep(origins, origins.size).has(child)
   if origins[child] is :parent(parent) { limit_cuts_depth(origins, parent, origins.size - 1) }
+}
+
+proof fn is_not_trapped(tree: Tree, trap: Subset, child: Int) {
+  require is_trap(tree.origins, trap) and 0 <= child < tree.origins.size
+  claim not trap.has(child)
+  decreases tree.generations[child]
+
+  if tree.origins[child] is :parent(parent) { is_not_trapped(tree, trap, parent) }
+}
+
+pub proof fn tree_is_acyclic(tree: Tree) {
+  claim is_acyclic(tree.origins)
+
+  prove every trap: Subset {
+    every child in 0..tree.origins.size {
+      if is_trap(tree.origins, trap) { not trap.has(child) }
+    }
+  } by {
+    is_not_trapped(tree, trap, child)
+  }
 }
