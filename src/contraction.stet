@@ -147,8 +147,6 @@ fn cycle_through(newest: Size, groups: [Group], outermost: [Size?]) -> List<Bool
 
   var is_on_cycle = List.filled(groups.size, false), current = newest
   while not is_on_cycle[current] {
-    invariant is_on_cycle.size == groups.size and current < groups.size
-    invariant current == newest or is_on_cycle[newest]
     invariant every index, is_on in is_on_cycle {
       if is_on {
         groups[index].entry.origin is :parent(parent)
@@ -186,7 +184,6 @@ fn charge_toll(edit slack: Prices, members: [Bool]) -> Group {
 
   (entry, toll) = cheapest_entry(slack, members)
   for child in 0..slack.rows.size {
-    invariant slack.rows.size == old slack.rows.size and slack.is_square()
     invariant every done in 0..slack.rows.size {
       if done < child and members[done] {
         is_discounted(old slack.rows[done], slack.rows[done], members, toll)

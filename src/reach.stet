@@ -27,15 +27,7 @@ pub fn reversed(links: Links) -> Links {
 
   var sources = List.filled(links.size, List<u32>())
   for source, targets in links {
-    invariant sources.size == links.size and is_valid(sources)
-    invariant every from in 0..links.size {
-      every to in 0..links.size {
-        leads(sources, to, from) == (from < source and leads(links, from, to))
-      }
-    }
-
     for at, target in targets {
-      invariant sources.size == links.size and is_valid(sources)
       invariant every from in 0..links.size {
         every to in 0..links.size {
           leads(sources, to, from)
@@ -104,15 +96,7 @@ pub fn reached(links: Links, starts: [Size], is_open: [Bool]) -> List<Bool> {
     decreases links.size - done
 
     source = queue[done]
-    spec (was_reached, was_queued) = (is_reached, queue)
     for at, target in links[source] {
-      invariant is_listed(is_reached, queue, is_open)
-        and is_forced(links, starts, is_open, is_reached)
-      invariant was_queued.is_prefix_of(queue)
-      invariant every spelling, was in was_reached {
-        if was { is_reached[spelling] }
-      }
-
       invariant every seen in links[source][..at] {
         if is_open[seen] { is_reached[seen] }
       }

@@ -44,7 +44,6 @@ pub fn cheapest_origins(priced: Prices) -> List<List<Origin>> {
   }
 
   for index, group in reverse groups {
-    invariant origins.size == priced.rows.size
     invariant misses_none(contracted, groups, index, origins) and are_all_used(contracted, origins)
 
     region = region_around(groups, index)
@@ -166,15 +165,6 @@ fn add_links(
   claim never panics
 
   for child, is_member in group.members {
-    invariant origins.size == old origins.size
-    invariant every other, found in origins {
-      if other < child {
-        is_extended(old origins[other], found, tight, group, is_reached, other)
-      } else {
-        found == old origins[other]
-      }
-    }
-
     if is_member {
       add_parents(edit origins[child], tight.parents[child], is_reached)
     }

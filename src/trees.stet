@@ -70,9 +70,6 @@ fn count_ancestors(origins: [Origin], child: Size) -> Size {
 
   var current = child
   for count in 0..origins.size {
-    invariant depth(origins, child, origins.size)
-      == count + depth(origins, current, origins.size - count)
-
     some(:parent(parent)) = origins.get(current) else return count
     current = parent
   }

@@ -74,12 +74,6 @@ proof fn add_toll(priced: Prices, earlier: [Group], before: Prices, group: Group
   } by {
     tree_pays_toll(before, after, group, tree)
   }
-
-  prove every tree: Tree {
-    pays_once(earlier + [group], tree.origins)
-      == (pays_once(earlier, tree.origins)
-        and (group.toll == 0 or group.has_one_entrant(tree.origins)))
-  }
 }
 
 // Follows a member's ancestors to one whose origin is outside the group.

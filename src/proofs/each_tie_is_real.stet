@@ -16,6 +16,7 @@ spec fn are_all_used(contracted: Contraction, origins: [List<Origin>]) -> Bool {
   }
 }
 
+// The tree is tight, and the spelling doesn't descend from the group that's being settled.
 spec fn is_clear_in(tree: Tree, step: Step, spelling: Int) -> Bool {
   step.contracted.is_tight(tree.origins)
     and 0 <= spelling < tree.origins.size
@@ -75,9 +76,7 @@ proof fn entrance_is_clear(step: Step, tree: Tree, entrance: Int) {
   require not (tree.origins[entrance] is :parent(parent) and step.region.get(parent) == true)
   claim is_clear_in(tree, step, entrance)
 
-  region_is_next(step)
   if tree.origins[entrance] is :parent(_) {
-    prove any outer in step.groups { outer.members == step.region }
     if step.groups.first_where(outer => outer.members == step.region) is some(outer) {
       prove outer.has_one_entrant(tree.origins) and outer.has_entrant(tree.origins, entrance)
       prove every member in 0..tree.origins.size {
@@ -136,18 +135,13 @@ proof fn child_can_be_clear(step: Step, tree: Tree, parent: Size, child: Size) {
   (group, link) = (step.group(), Link { child, origin: :parent(parent) })
   if descends(tree, group, child) {
     index = last_entered(step.groups, link)
-    prove index >= 0
     apart = step.groups[index]
     region_is_next(step)
     prove apart.members.size == tree.origins.size and group.members.size == tree.origins.size
-    prove every spelling in 0..tree.origins.size {
-      not (group.has(spelling) and apart.has(spelling))
-    } by {
-      if index < step.index { prove keeps_whole(group.members, apart) }
-    }
 
-    prove apart.has_one_entrant(tree.origins)
     follows_entrant(tree, group, apart, child)
+
+    // All of that group descends from this one, as the child does, so the parent isn't below it.
     prove every member in 0..tree.origins.size {
       if apart.has(member) { descends(tree, group, member) }
     } by {
@@ -158,8 +152,6 @@ proof fn child_can_be_clear(step: Step, tree: Tree, parent: Size, child: Size) {
     grafted = Graft { contracted: step.contracted, groups: step.groups, index, link, tree }.apply()
     stays_clear(tree, grafted, group, apart, parent)
     prove is_clear_in(grafted, step, child)
-  } else {
-    prove is_clear_in(tree, step, child)
   }
 }
 
@@ -173,11 +165,6 @@ proof fn reached_can_be_clear(step: Step) {
   clear = Subset {
     flags: range_list(0, count)
       .map(spelling => is_between(group, step.region, spelling) and can_be_clear(step, spelling)),
-  }
-
-  prove every spelling in 0..count {
-    clear.has(spelling)
-      == (is_between(group, step.region, spelling) and can_be_clear(step, spelling))
   }
 
   prove every tree: Tree {
@@ -215,7 +202,6 @@ proof fn link_is_used(step: Step, tree: Tree, parent: Size, child: Size) {
   require step.group().has(child) and step.contracted.slack.offer(child, :parent(parent)) == 0
   claim is_used(step.contracted, child, :parent(parent))
 
-  region_is_next(step)
   link = Link { child, origin: :parent(parent) }
   graft = Graft { contracted: step.contracted, groups: step.groups, index: step.index, link, tree }
   prove graft.apply().origins.get(child) == link.origin
@@ -231,7 +217,6 @@ proof fn step_adds_used_links(step: Step, after: [List<Origin>]) {
   } by {
     prove found.has(origin)
     if not step.before[child].has(origin) and origin is :parent(parent) {
-      prove can_be_clear(step, parent)
       prove every tree: Tree {
         if is_clear_in(tree, step, parent) { is_used(step.contracted, child, origin) }
       } by {

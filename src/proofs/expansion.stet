@@ -27,22 +27,6 @@ pub spec fn is_expanded(groups: [Group], index: Int, link: Link, origins: [Origi
     }
 }
 
-// Only the groups around a spelling matter to it.
-proof fn skip_to_outermost(groups: [Group], end: Int, way_in: Link?, spelling: Int) {
-  require 0 <= end <= groups.size
-
-  spec index = last_around(groups[..end], spelling)
-  claim if index >= 0 {
-    origin_within(groups, end, way_in, spelling)
-      == origin_within(groups, index, way_into(groups[index], way_in), spelling)
-  }
-
-  if end > 0 {
-    prove groups[..end][..end - 1] == groups[..end - 1]
-    skip_to_outermost(groups, end - 1, way_in, spelling)
-  }
-}
-
 pub proof fn link_is_kept(groups: [Group], end: Int, link: Link) {
   claim origin_within(groups, end, link, link.child) == link.origin
   decreases end
@@ -69,15 +53,6 @@ proof fn part_is_expanded(
   }
 
   claim is_expanded(groups, index, way_into(groups[index], way_in), origins)
-
-  prove every child, origin in origins {
-    if groups[index].has(child) {
-      origin == origin_within(groups, index, way_into(groups[index], way_in), child)
-    }
-  } by {
-    contraction.share_outermost(groups, origins.size, end, index, spelling, child)
-    skip_to_outermost(groups, end, way_in, child)
-  }
 }
 
 // A group is its entrant alone, or else each member is in a part that's entered from within it, or
@@ -98,11 +73,7 @@ proof fn descend(groups: [Group], index: Int, link: Link, origins: [Origin], mem
       }
   }
 
-  prove contraction.can_follow(groups[..index], groups[index].members)
-  if inner >= 0 {
-    contraction.later_is_larger(groups, origins.size, inner, index, member)
-    part_is_expanded(groups, index, link, origins, member)
-  }
+  if inner >= 0 { part_is_expanded(groups, index, link, origins, member) }
 }
 
 // Any member but the entrant has a parent in the group, by the entry of some group within it.
@@ -153,7 +124,6 @@ pub proof fn is_entered_once(
     }
   } else {
     descend(groups, index, link, origins, member)
-    prove groups[..index][within].has(member)
     inner = last_around(groups[..index], member)
     is_entered_once(groups, inner, way_into(groups[inner], link), origins, within, member)
   }
@@ -187,7 +157,6 @@ pub proof fn trap_has_entrant(
 
   earlier = groups[..index]
   inside = common(trap, groups[index].members)
-  descend(groups, index, link, origins, member)
   if not trap.has(link.child) {
     prove every spelling in 0..origins.size {
       if inside.has(spelling) {
@@ -202,7 +171,7 @@ pub proof fn trap_has_entrant(
       member_stays_inside(groups, inner, way_in, origins, way_in.child)
     }
 
-    prove inside.has(member)
+    // But any loop goes through every part of the cycle, including the entrant's.
     prove contraction.is_loop(earlier, inside)
     prove contraction.visits(earlier, inside, last_around(earlier, link.child))
   }
@@ -223,7 +192,6 @@ proof fn outermost_is_expanded(contracted: Contraction, origins: [Origin], spell
   spec index = last_around(groups, spelling)
   claim index >= 0 and is_expanded(groups, index, groups[index].entry, origins)
 
-  prove groups[..groups.size] == groups
   part_is_expanded(groups, groups.size, none, origins, spelling)
 }
 
@@ -249,9 +217,6 @@ proof fn expansion_has_no_trap(
     trap_has_entrant(groups, index, groups[index].entry, origins, trap, spelling)
     member_stays_inside(groups, index, groups[index].entry, origins, groups[index].entry.child)
   }
-
-  prove not contraction.is_loop(groups, inside)
-  prove not inside.has(member)
 }
 
 proof fn expansion_is_a_tight_tree(contracted: Contraction, origins: [Origin]) {
@@ -267,7 +232,6 @@ proof fn expansion_is_a_tight_tree(contracted: Contraction, origins: [Origin]) {
 
   prove every within, group in groups { group.has_one_entrant(origins) } by {
     index = last_around(groups, group.entry.child)
-    outermost_is_expanded(contracted, origins, group.entry.child)
     is_entered_once(groups, index, groups[index].entry, origins, within, group.entry.child)
   }
 

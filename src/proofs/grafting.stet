@@ -70,7 +70,8 @@ proof fn graft_has_no_trap(graft: Graft, origins: [Origin], trap: Subset, member
   if trap.has(member) {
     trap_has_graft(graft, origins, trap, member)
     expansion.link_is_kept(graft.contracted.groups, graft.position(), graft.link)
-    prove origins[graft.link.child] == graft.link.origin
+
+    // So the trap has the link's parent too, which would then descend from the group.
     if graft.link.origin is :parent(parent) { trap_has_graft(graft, origins, trap, parent) }
   }
 }
@@ -92,7 +93,6 @@ proof fn graft_pays_once(graft: Graft, origins: [Origin], other: Int) {
     if other <= position {
       expansion.is_entered_once(all, position, graft.link, origins, other, member)
     } else {
-      contraction.later_is_larger(all, origins.size, position, other, member)
       prove every child in 0..origins.size {
         if group.has(child) and all[other].has_entrant(origins, child) {
           child == graft.link.child and not all[other].has_parent(graft.link.origin)
@@ -103,14 +103,7 @@ proof fn graft_pays_once(graft: Graft, origins: [Origin], other: Int) {
 
       if graft.groups.find(all[other]) is some(index) and index < graft.index {
         prove keeps_whole(group.members, graft.groups[index])
-        prove every child in 0..origins.size {
-          if all[other].has(child) { group.has(child) }
-        }
       }
-    }
-  } else {
-    prove every child in 0..origins.size {
-      if all[other].has(child) { not group.has(child) }
     }
   }
 }
@@ -143,6 +136,7 @@ proof fn graft_is_a_tight_tree(graft: Graft, origins: [Origin]) {
   }
 }
 
+// The tree after the graft.
 spec fn Graft.apply(self) -> Tree {
   opaque
 

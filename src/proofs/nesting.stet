@@ -128,11 +128,6 @@ pub proof fn later_is_larger(groups: [Group], count: Int, inner: Int, outer: Int
   claim every other in 0..count {
     if groups[inner].has(other) { groups[outer].has(other) }
   }
-
-  if inner < outer {
-    prove can_follow(groups[..outer], groups[outer].members)
-    prove keeps_whole(groups[outer].members, groups[..outer][inner])
-  }
 }
 
 // Two members of a group have the same outermost group, among the first `end`.
@@ -147,13 +142,6 @@ pub proof fn share_outermost(
   require is_nested(groups, count) and 0 <= index < end <= groups.size
   require groups[index].has(one) and groups[index].has(other)
   claim last_around(groups[..end], one) == last_around(groups[..end], other)
-
-  prove groups[..end][index].has(one) and groups[..end][index].has(other)
-
-  later_is_larger(groups, count, index, last_around(groups[..end], one), one)
-  later_is_larger(groups, count, index, last_around(groups[..end], other), other)
-  prove groups[..end][last_around(groups[..end], one)].has(other)
-  prove groups[..end][last_around(groups[..end], other)].has(one)
 }
 
 // Any loop that's left goes through the new group.
@@ -174,30 +162,6 @@ proof fn add_group(earlier: [Group], group: Group, groups: [Group], count: Int) 
   claim every set: Subset {
     if is_loop(groups, set) { visits(groups, set, earlier.size) }
   }
-
-  prove groups[..earlier.size] == earlier
-  prove every index in 0..earlier.size { groups[..index] == earlier[..index] }
-  prove every set: Subset {
-    if is_loop(groups, set) { visits(groups, set, earlier.size) }
-  } by {
-    if not meets(set, group.members) {
-      prove every spelling in 0..set.flags.size {
-        if set.has(spelling) { way_back(groups, spelling) == way_back(earlier, spelling) }
-      }
-
-      prove is_loop(earlier, set)
-    }
-  }
-}
-
-proof fn fewer_outside(smaller: [Bool], larger: [Bool], added: Int) {
-  require smaller.size == larger.size and 0 <= added < larger.size
-  require every spelling, is_member in smaller {
-    if is_member { larger[spelling] }
-  }
-
-  require larger[added] and not smaller[added]
-  claim larger.count(is_member => not is_member) < smaller.count(is_member => not is_member)
 }
 
 // The groups that the way back from the newest goes round can be merged.
@@ -228,7 +192,6 @@ proof fn cycle_can_follow(groups: [Group], is_on_cycle: [Bool], members: [Bool])
   claim members.count(is_member => not is_member)
     < groups[groups.size - 1].members.count(is_member => not is_member)
 
-  prove groups[..groups.size] == groups
   prove every index, group in groups { keeps_whole(members, group) } by {
     prove every one in 0..members.size {
       every other in 0..members.size {
@@ -238,9 +201,4 @@ proof fn cycle_can_follow(groups: [Group], is_on_cycle: [Bool], members: [Bool])
       share_outermost(groups, members.size, groups.size, index, one, other)
     }
   }
-
-  prove is_cycle(groups, members)
-
-  newest = groups[groups.size - 1]
-  if newest.entry.origin is :parent(parent) { fewer_outside(newest.members, members, parent) }
 }

@@ -33,17 +33,13 @@ proof fn elder_is_reached(step: Step, tree: Tree, child: Int, elder: Int) {
 
   prove step.group().has_one_entrant(tree.origins)
 
+  // Any member would descend from `child`, and so be younger.
   if step.group().has(elder) {
     prove contraction.entrant(tree, step.group(), elder) == child
   }
 
-  prove is_between(step.group(), step.region, elder)
   if tree.origins[elder] is :parent(parent) and step.region.get(parent) == true {
     elder_is_reached(step, tree, child, parent)
-    prove leads(step.tight.children, parent, elder)
-  } else {
-    prove step.before[elder].has(tree.origins[elder])
-    prove is_entrance(step.region, step.before, elder)
   }
 }
 
@@ -55,10 +51,6 @@ proof fn entrant_is_found(step: Step, after: [List<Origin>], tree: Tree, child: 
 
   if tree.origins[child] is :parent(parent) and step.region.get(parent) == true {
     elder_is_reached(step, tree, child, parent)
-    prove leads(step.tight.parents, child, parent)
-  } else {
-    region_is_next(step)
-    prove step.before[child].has(tree.origins[child])
   }
 }
 

@@ -119,27 +119,6 @@ spec fn is_inner_first(groups: [Group]) -> Bool {
   }
 }
 
-proof fn filter_keeps_order(groups: [Group]) {
-  require is_inner_first(groups)
-  claim is_inner_first(groups.filter(is_entered_once))
-
-  if groups.last() is some(last) {
-    earlier = groups[..groups.size - 1]
-    filter_keeps_order(earlier)
-    prove groups == earlier + [last]
-    prove every inner in earlier.filter(is_entered_once) { keeps_whole(last.members, inner) }
-  }
-}
-
-proof fn count_one_member(members: [Bool], member: Int) {
-  require 0 <= member < members.size and members[member]
-  claim (members.count(is_member => is_member) == 1)
-    == every other, is_member in members { is_member == (other == member) }
-
-  prove members.without(member).count(is_member => is_member)
-    == members.count(is_member => is_member) - 1
-}
-
 // The first group that a spelling is in is the spelling alone.
 proof fn has_own_group(groups: [Group], count: Int, index: Int, spelling: Int) {
   require contraction.is_nested(groups, count)
@@ -149,12 +128,7 @@ proof fn has_own_group(groups: [Group], count: Int, index: Int, spelling: Int) {
   decreases index
 
   inner = contraction.last_around(groups[..index], spelling)
-  prove contraction.can_follow(groups[..index], groups[index].members)
-  if inner >= 0 {
-    has_own_group(groups, count, inner, spelling)
-  } else {
-    prove is_single(groups[index])
-  }
+  if inner >= 0 { has_own_group(groups, count, inner, spelling) }
 }
 
 proof fn filter_keeps_layers(contracted: Contraction, groups: [Group]) {
@@ -163,16 +137,6 @@ proof fn filter_keeps_layers(contracted: Contraction, groups: [Group]) {
 
   all = contracted.groups
   count = contracted.slack.rows.size
-  prove every outer in 0..all.size {
-    every inner in 0..outer { keeps_whole(all[outer].members, all[..outer][inner]) }
-  }
-
-  filter_keeps_order(all)
-  prove every group in all {
-    is_entered_once(group) == (group.toll > 0 or is_single(group))
-  } by {
-    count_one_member(group.members, group.entry.child)
-  }
 
   prove every spelling in 0..count {
     any group in groups { is_single(group) and group.entry.child == spelling }

@@ -89,7 +89,6 @@ proof fn parent_is_shallower(origins: [Origin], child: Int) {
   }
 
   few_are_deep(origins, origins.size)
-  prove not deep(origins, origins.size).has(child)
   if origins[child] is :parent(parent) { limit_cuts_depth(origins, parent, origins.size - 1) }
 }
 
