@@ -60,8 +60,18 @@ fn parse_row(text: Str, earliest: Str, latest: Str) -> Spelling {
   }
 }
 
+spec fn are_distinct(spellings: [Spelling]) -> Bool {
+  every later in 0..spellings.size {
+    every earlier in 0..later { spellings[earlier].text != spellings[later].text }
+  }
+}
+
 // Reads CSV that has the columns spelling, earliest and latest, and ignores any others.
 pub fn parse(source: Str) -> List<Spelling> {
+  // No spelling is listed twice, which would give it two parents.
+  claim if succeeds { are_distinct(result) }
+  claim never panics
+
   var reader = csv.named_reader(source, ',')
   reader.rename_columns(name => name.trim().lower_ascii())
   columns = ["spelling", "earliest", "latest"].filter_map(name => reader.names.find(name))
@@ -69,6 +79,8 @@ pub fn parse(source: Str) -> List<Spelling> {
 
   var spellings = List<Spelling>(), seen = Set<Text>()
   while reader.next() {
+    invariant are_distinct(spellings) and every listed in spellings { seen.has(listed.text) }
+
     line = reader.line
     cells = columns.map(column => unicode.trim(reader.row[column]))
     spelling = parse_row(cells[0], cells[1], cells[2]) catch problem {

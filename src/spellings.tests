@@ -12,6 +12,30 @@ test "a year or a month covers all of its days" {
   expect days("so,9999-12-31,9999-12-31") == "9999-12-31 9999-12-31"
 }
 
+test "a range runs from the first day of its earliest date to the last day of its latest" {
+  dates = [
+    ("0001", "0001-01-01", "0001-12-31"),
+    ("2000", "2000-01-01", "2000-12-31"),
+    ("2000-02", "2000-02-01", "2000-02-29"),
+    ("2000-02-29", "2000-02-29", "2000-02-29"),
+    ("2000-03-01", "2000-03-01", "2000-03-01"),
+    ("2000-12", "2000-12-01", "2000-12-31"),
+    ("2100-02", "2100-02-01", "2100-02-28"),
+    ("9999", "9999-01-01", "9999-12-31"),
+  ]
+
+  for (earliest, first_day, _) in dates {
+    for (latest, _, last_day) in dates {
+      row = "so,{earliest},{latest}"
+      if first_day <= last_day {
+        expect days(row) == "{first_day} {last_day}"
+      } else {
+        expect days(row) fails BadRow { line: 2, problem: :backward }
+      }
+    }
+  }
+}
+
 test "a range is kept as it was written" {
   spellings = parse_rows("so,2003,2003\nsoo,2003,2005-06")
   expect spellings.map(spelling => spelling.dates) == ["2003", "2003 to 2005-06"]
