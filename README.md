@@ -57,20 +57,34 @@ be imported gives 2, and one that crashes Python gives 101, each with a trace.
 
 ## What's proved, checked and tested
 
-**Proved, whatever Python answers:** no pair of trees gets as far as being drawn unless it keeps
-these rules. The claims are in src/comparison.stet and src/trees.stet.
+**Proved, whatever Python answers,** of any pair of trees that gets as far as being drawn. The claims
+are in src/comparison.stet and src/trees.stet, and the reasoning is in src/proofs/.
 
 - Each spelling has exactly one parent or is a fresh coinage, and none is its own ancestor.
 - A parent is never definitely later than its child.
-- The new tree costs no more than the old one, or than any other that keeps those two rules.
+- The new tree costs no more than the old one, or than any other that keeps those two rules. Of the
+  trees that cost the same, none keeps more of the old tree's links.
+- The old tree is the one that src/old_module.py gave for these spellings, and each price is what it
+  answered for that very link.
+- The alternatives that are found for a link are exactly the other origins that its spelling has in
+  equally cheap trees.
 
-**Checked on every run:** that proof rests on checks of the answers. Both trees are checked for cycles
-and late parents. The search also works out a cost that, provably, no tree can go below, and checks
-that its own tree costs just that. If it didn't, the command would stop with a panic.
+**Also proved:**
+
+- If the old module answers every question, and its tree keeps the first two rules, the search for
+  the new tree and its alternatives ends with an answer, and never panics. That supposes enough
+  memory and fewer than 2^31 spellings, and doesn't say how long it takes.
+- Reading the CSV never panics, and never gives the same spelling twice.
+- When it succeeds, `run` in src/main.stet has printed just the report on the spellings that it read.
+
+**Checked on every run:** what the old module answers. Each price has to be a whole number in range,
+and its tree has to keep the first two rules.
 
 **Only tested:**
 
-- The search always passes its checks, keeps old links where it can, and marks exactly the links that
-  have an equally cheap alternative. These are compared with trying every tree, for small families.
-- Reading the CSV and its dates, fetching the right price from Python for each link, drawing the
-  trees, and the cautions.
+- Drawing the report: the branches, the order of siblings, the prices and totals, the marks and the
+  cautions. The whole text is compared with a plain model's, on 1,000 random families.
+- That no alternative is listed twice, and their order.
+- That the CSV's spellings and dates are read correctly. The proofs take them as they were read.
+- src/old_module.py, which passes questions to the old module and checks its prices.
+  test/bad_module.py runs the built program on modules that misbehave.
