@@ -42,6 +42,10 @@ pub fn price_links(spellings: [Spelling]) -> Prices {
     every child, row in result.rows { is_quoted(spellings, child, row) and row.is_within_limits() }
   }
 
+  claim if fails {
+    OldModule.coinage_price failed _ or OldModule.change_price failed _
+  }
+
   var rows = List<Row>()
   for child in 0..spellings.size { rows.push(price_row(spellings, child)) }
   Prices { rows }
