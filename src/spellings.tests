@@ -71,3 +71,16 @@ test "a bad date is refused" {
 test "the header is required" {
   expect parse(each("", "so,2003,2004", "spelling,earliest\nso,2003")) fails BadHeader {}
 }
+
+test "columns that are ignored may share a name" {
+  header = "spelling,earliest,source,latest,{each("source", "Source")}"
+  expect parse("{header}\nso,2003,forum,2005,blog") == parse_rows("so,2003,2005")
+}
+
+test "a column that's needed may not be named twice" {
+  header = "spelling,earliest,latest,{each("spelling", "Earliest", " latest")}"
+  expect parse("{header}\nso,2003,2005,2004") fails csv.ParseError {
+    line: 1,
+    kind: :duplicate_column,
+  }
+}
