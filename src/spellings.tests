@@ -1,3 +1,5 @@
+import random
+
 fn parse_rows(rows: Str) -> List<Spelling> { parse("spelling,earliest,latest\n{rows}") }
 
 fn days(row: Str) -> Text {
@@ -82,5 +84,98 @@ test "a column that's needed may not be named twice" {
   expect parse("{header}\nso,2003,2005,2004") fails csv.ParseError {
     line: 1,
     kind: :duplicate_column,
+  }
+}
+
+// A list as a researcher might keep it, with the spellings that it stands for.
+data Sheet { rows: List<List<Text>>, meant: List<Spelling> }
+
+// A year, a month or a day as it's written, and the days that it covers.
+fn random_date(edit rng: random.Rng) -> (Text, Period) {
+  (year, february) = [("0001", 28), ("1900", 28), ("2000", 29), ("9999", 28)][rng.below(4)]
+  index = rng.below(12)
+  month = "{year}-{(index + 1).zero_pad(2)}"
+  length = [31, february, 31, 30, 31, 30, 31, 31, 30, 31, 30, 31][index]
+  day = "{month}-{rng.between(1, length).zero_pad(2)}"
+  (written, first, last) = match rng.below(3) {
+    0 => ("{year}", "{year}-01-01", "{year}-12-31")
+    1 => (month, "{month}-01", "{month}-{length}")
+    else => (day, day, day)
+  }
+
+  (written, Period { earliest: real_day(first), latest: real_day(last) })
+}
+
+fn real_day(text: Str) -> Date { Date.parse(text) else panic("the day exists") }
+
+fn pick(edit rng: random.Rng, choices: [Str]) -> Text { choices[rng.below(choices.size)] }
+
+fn random_sheet(edit rng: random.Rng) -> Sheet {
+  header: List<Text> = [
+    pick(edit rng, ["spelling", "Spelling"]),
+    pick(edit rng, ["earliest", "EARLIEST"]),
+    pick(edit rng, ["latest", "Latest"]),
+  ]
+
+  var sheet = Sheet { rows: [header], meant: [] }
+  words = [
+    "so",
+    "SO",
+    "o, rly",
+    `a, "b" ,c`,
+    `"so"`,
+    "#yolo",
+    "1337",
+    "olé",
+    "spelling",
+    "🤷\u{200d}♀",
+  ]
+  for text in rng.sample(words, rng.below(words.size + 1)) {
+    (earliest, start) = random_date(edit rng)
+    (latest, end) = random_date(edit rng)
+    if start.earliest > end.latest { continue }
+    sheet.rows.push([text, earliest, latest])
+    sheet.meant.push(Spelling {
+      text,
+      first_seen: Period { earliest: start.earliest, latest: end.latest },
+      dates: if earliest == latest { earliest } else { "{earliest} to {latest}" },
+    })
+  }
+
+  for _ in 0..rng.below(4) {
+    for edit row in sheet.rows {
+      row.push(pick(edit rng, [
+        "", "source", "Source", "latest source", "1999", "two,\n \"lines\"",
+      ]))
+    }
+  }
+
+  sheet
+}
+
+// Writes the rows as CSV, with the columns in any order.
+fn random_csv(edit rng: random.Rng, rows: [List<Text>]) -> Text {
+  var order = List.filled_by(rows[0].size, column => column)
+  rng.shuffle(edit order)
+
+  var source = pick(edit rng, ["", "\u{feff}"])
+  for row in rows {
+    source += order.map(column => random_cell(edit rng, row[column])).join(",")
+    source += pick(edit rng, ["\n", "\r\n", "\n\n"])
+  }
+
+  source
+}
+
+fn random_cell(edit rng: random.Rng, cell: Str) -> Text {
+  is_quoted = cell.has(',') or cell.has('"') or rng.chance(0.3)
+  if is_quoted { "\"{cell.replace(`"`, `""`)}\"" } else { "{cell}" }
+}
+
+test "a list is read as it was meant, however it's laid out" {
+  for seed in 0..2000 {
+    var rng = random.new(u64(seed))
+    sheet = random_sheet(edit rng)
+    expect parse(random_csv(edit rng, sheet.rows)) == sheet.meant
   }
 }
