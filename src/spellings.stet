@@ -66,22 +66,30 @@ spec fn are_distinct(spellings: [Spelling]) -> Bool {
   }
 }
 
+// Only this name has to be unique. csv.named_reader would ask that of the ignored columns too.
+fn find_column(name: Str, names: [Text], line: Size) -> Size {
+  column = names.find(name) else fail BadHeader {}
+  if names[column + 1..].has(name) { fail csv.ParseError { line, kind: :duplicate_column } }
+  column
+}
+
 // Reads CSV that has the columns spelling, earliest and latest, and ignores any others.
 pub fn parse(source: Str) -> List<Spelling> {
   // No spelling is listed twice, which would give it two parents.
   claim if succeeds { are_distinct(result) }
   claim never panics
 
-  var reader = csv.named_reader(source, ',')
-  reader.rename_columns(name => name.trim().lower_ascii())
-  columns = ["spelling", "earliest", "latest"].filter_map(name => reader.names.find(name))
-  if columns.size != 3 { fail BadHeader {} }
+  var reader = csv.reader(source, ',')
+  if not reader.next() { fail BadHeader {} }
+  names = reader.row.map(name => name.trim().lower_ascii())
+  columns = ["spelling", "earliest", "latest"].map(name => find_column(name, names, reader.line))
 
   var spellings = List<Spelling>(), seen = Set<Text>()
   while reader.next() {
     invariant are_distinct(spellings) and every listed in spellings { seen.has(listed.text) }
 
     line = reader.line
+    if reader.row.size != names.size { fail csv.ParseError { line, kind: :wrong_cell_count } }
     cells = columns.map(column => unicode.trim(reader.row[column]))
     spelling = parse_row(cells[0], cells[1], cells[2]) catch problem {
       fail BadRow { line, problem }

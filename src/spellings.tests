@@ -62,6 +62,7 @@ test "a bad row is refused" {
   expect parse_rows("\"s\no\",2003,2004") fails BadRow { line: 2, problem: :unprintable }
   expect parse_rows("so,2004,2003-12-31") fails BadRow { line: 2, problem: :backward }
   expect parse_rows("so,2004") fails csv.ParseError { line: 2, .. }
+  expect parse_rows("1,2000,2003,2004") fails csv.ParseError { line: 2, kind: :wrong_cell_count }
 }
 
 test "a bad date is refused" {
