@@ -88,6 +88,16 @@ test "a column that's needed may not be named twice" {
   }
 }
 
+test "spaces around a quoted cell, or a column's name, are ignored" {
+  source = each(
+    "earliest, latest, spelling\n2003, 2005, \"o, rly\"",
+    "spelling,earliest,latest\n\"o, rly\" ,2003,2005",
+    "spelling\u{a0},earliest,latest\n\"o, rly\",2003,2005",
+  )
+
+  expect parse(source) == parse_rows(`"o, rly",2003,2005`)
+}
+
 // A list as a researcher might keep it, with the spellings that it stands for.
 data Sheet { rows: List<List<Text>>, meant: List<Spelling> }
 
