@@ -179,8 +179,15 @@ fn random_csv(edit rng: random.Rng, rows: [List<Text>]) -> Text {
 }
 
 fn random_cell(edit rng: random.Rng, cell: Str) -> Text {
+  text = padded(edit rng, cell, ["", "", " ", "\t", "\u{a0}", "\u{3000}"])
   is_quoted = cell.has(',') or cell.has('"') or rng.chance(0.3)
-  if is_quoted { "\"{cell.replace(`"`, `""`)}\"" } else { "{cell}" }
+  if not is_quoted { return text }
+  padded(edit rng, "\"{text.replace(`"`, `""`)}\"", ["", "", " ", " \t"])
+}
+
+fn padded(edit rng: random.Rng, text: Str, spaces: [Str]) -> Text {
+  before = pick(edit rng, spaces)
+  before + text + pick(edit rng, spaces)
 }
 
 test "a list is read as it was meant, however it's laid out" {
