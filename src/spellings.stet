@@ -79,9 +79,10 @@ pub fn parse(source: Str) -> List<Spelling> {
   claim if succeeds { are_distinct(result) }
   claim never panics
 
-  var reader = csv.reader(source, ',')
+  strict = csv.repair(source, ',', csv.Leniency { trim_around_quotes: true })
+  var reader = csv.reader(strict, ',')
   if not reader.next() { fail BadHeader {} }
-  names = reader.row.map(name => name.trim().lower_ascii())
+  names = reader.row.map(name => unicode.trim(name).lower_ascii())
   columns = ["spelling", "earliest", "latest"].map(name => find_column(name, names, reader.line))
 
   var spellings = List<Spelling>(), seen = Set<Text>()

@@ -98,6 +98,11 @@ test "spaces around a quoted cell, or a column's name, are ignored" {
   expect parse(source) == parse_rows(`"o, rly",2003,2005`)
 }
 
+test "a quote that's left open doesn't swallow the rows below it" {
+  source = "spelling,earliest,latest,note\nso,2003,2005,{each("", " ")}\"as in\nsoo,2004,2006,\n"
+  expect parse(source) fails csv.ParseError { line: 2, .. }
+}
+
 // A list as a researcher might keep it, with the spellings that it stands for.
 data Sheet { rows: List<List<Text>>, meant: List<Spelling> }
 
