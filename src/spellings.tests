@@ -65,6 +65,11 @@ test "a bad row is refused" {
   expect parse_rows("1,2000,2003,2004") fails csv.ParseError { line: 2, kind: :wrong_cell_count }
 }
 
+test "a spelling of nothing but invisible characters is blank" {
+  text = each("\u{200b}", "\u{feff}", "\u{ad}", "\u{3164}", "\u{200d} \u{fe0f}")
+  expect parse_rows("{text},2003,2004") fails BadRow { line: 2, problem: :blank }
+}
+
 test "a bad date is refused" {
   date = each("", "03", "0000", "0000-12-31", "-2003", "2003-13", "2003-02-29", "20030", "1990s")
   expect parse_rows("so,{date},2004") fails BadRow { line: 2, problem: :bad_earliest }
