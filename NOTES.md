@@ -24,7 +24,8 @@
 
 ## Other rules
 - Capitals make a different spelling. Spaces around a cell, and how an accent is encoded, don't.
-- A spelling that's blank, is listed twice or has a control character is refused.
+- A spelling that's blank, is listed twice or has a control character is refused. One that has
+  nothing but invisible characters, such as a zero-width space, is blank.
 - Columns are found by name, in any order and any case, and other columns are ignored.
 - A year has four digits, from 0001 to 9999.
 - Of several cheapest trees, the one that's printed keeps as many of the old tree's links as any.

@@ -47,8 +47,9 @@ fn parse_period(text: Str) -> Period? {
 }
 
 fn parse_row(text: Str, earliest: Str, latest: Str) -> Spelling {
-  if text.is_empty() { fail Problem.blank }
-  if text.char_list().any(char => char.is_unsafe_to_print()) { fail Problem.unprintable }
+  chars = text.char_list()
+  if chars.all(char => char.is_space() or unicode.is_default_ignorable(char)) { fail Problem.blank }
+  if chars.any(char => char.is_unsafe_to_print()) { fail Problem.unprintable }
   start = parse_period(earliest) else fail Problem.bad_earliest
   end = parse_period(latest) else fail Problem.bad_latest
   if start.earliest > end.latest { fail Problem.backward }
