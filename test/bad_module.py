@@ -12,6 +12,9 @@ from decimal import Decimal
 from fractions import Fraction
 import sys
 
+def throw(error): raise error
+{on_import}
+
 def coinage_cost(word): return {coinage}
 def change_cost(parent, child): return {change}
 def attach(entries): return {attach}
@@ -23,8 +26,9 @@ shutil.copytree(os.environ["PROGRAM"] + ".foreign", "main.foreign", symlinks=Tru
 shutil.rmtree(module.parent / "__pycache__", ignore_errors=True)
 
 
-def run(coinage="9", change="2", attach="{'sooo': None, 'so': 'sooo'}"):
-    module.write_text(MODULE.format(coinage=coinage, change=change, attach=attach))
+def run(coinage="9", change="2", attach="{'sooo': None, 'so': 'sooo'}", on_import=""):
+    source = MODULE.format(coinage=coinage, change=change, attach=attach, on_import=on_import)
+    module.write_text(source)
     done = subprocess.run(["./main"], input=WORDS, capture_output=True, encoding="utf-8")
     return done.returncode, done.stdout, done.stderr
 
@@ -65,12 +69,15 @@ def test_any_other_price_is_refused():
 
 def test_an_exception_is_reported():
     expect_refusal(run(change="1 / 0"), "ZeroDivisionError: division by zero")
+    expect_refusal(run(change="throw(BaseException('no'))"), "BaseException: no")
+    expect_refusal(run(on_import="import lost"), "ModuleNotFoundError: No module named 'lost'")
 
 
 def test_giving_up_by_exiting_is_reported():
     expect_refusal(run(change="sys.exit('no')"), "RuntimeError: it called sys.exit('no')")
     expect_refusal(run(coinage="sys.exit(0)"), "RuntimeError: it called sys.exit(0)")
     expect_refusal(run(attach="sys.exit()"), "RuntimeError: it called sys.exit(None)")
+    expect_refusal(run(on_import="sys.exit(0)"), "RuntimeError: it called sys.exit(0)")
 
 
 def test_a_tree_of_other_words_is_refused():
