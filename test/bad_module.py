@@ -8,6 +8,7 @@ import subprocess
 
 WORDS = "spelling,earliest,latest\nsooo,2000,2004\nso,2002,2006\n"
 MODULE = """
+from collections import defaultdict
 from decimal import Decimal
 from fractions import Fraction
 import sys
@@ -80,6 +81,15 @@ def test_giving_up_by_exiting_is_reported():
     expect_refusal(run(on_import="sys.exit(0)"), "RuntimeError: it called sys.exit(0)")
 
 
+def test_any_exception_at_any_point_is_reported():
+    for kind in ["Exception", "BaseException", "KeyboardInterrupt", "GeneratorExit", "MemoryError"]:
+        failure = f"throw({kind}('no'))"
+        for point in ["on_import", "coinage", "change", "attach"]:
+            expect_refusal(run(**{point: failure}), f"{kind}: no")
+        # The old module's code may also run while its answer is read.
+        expect_refusal(run(attach=f"defaultdict(lambda: {failure})"), f"{kind}: no")
+
+
 def test_a_tree_of_other_words_is_refused():
     expect_refusal(run(attach="{'sooo': None}"), "KeyError: 'so'")
     expect_refusal(run(attach="{'sooo': None, 'so': 'zo'}"), "KeyError: 'zo'")
@@ -89,4 +99,5 @@ test_a_whole_price_is_accepted_whatever_its_type()
 test_any_other_price_is_refused()
 test_an_exception_is_reported()
 test_giving_up_by_exiting_is_reported()
+test_any_exception_at_any_point_is_reported()
 test_a_tree_of_other_words_is_refused()
