@@ -52,8 +52,9 @@ link, so 300 spellings take a few seconds, and 1,500 about two minutes.
 
 The exit code is 1 for a mistake in the input, 2 for a wrong option or a file that can't be read, 3
 if output was lost, and 4 if the old module raised an exception, called `sys.exit`, gave a price that
-isn't a whole number from 0 to 2^32 - 1, or gave a tree that breaks a rule. An old module that can't
-be imported gives 2, and one that crashes Python gives 101, each with a trace.
+isn't a whole number from 0 to 2^32 - 1, or gave a tree that breaks a rule. That includes a failure to
+import it. If it kills Python itself, as `os._exit` does, the code is 2 during the import and 101
+afterward. A closed pipe, as after `| head`, ends the command quietly with 141.
 
 ## What's proved, checked and tested
 

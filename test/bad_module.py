@@ -70,7 +70,7 @@ def test_any_other_price_is_refused():
 
 def test_an_exception_is_reported():
     expect_refusal(run(change="1 / 0"), "ZeroDivisionError: division by zero")
-    expect_refusal(run(change="throw(BaseException('no'))"), "BaseException: no")
+    expect_refusal(run(change="throw(BaseException)"), "RuntimeError: it raised BaseException()")
     expect_refusal(run(on_import="import lost"), "ModuleNotFoundError: No module named 'lost'")
 
 
@@ -82,12 +82,19 @@ def test_giving_up_by_exiting_is_reported():
 
 
 def test_any_exception_at_any_point_is_reported():
-    for kind in ["Exception", "BaseException", "KeyboardInterrupt", "GeneratorExit", "MemoryError"]:
+    for kind, reason in [
+        ("Exception", "Exception: no"),
+        ("MemoryError", "MemoryError: no"),
+        ("SystemExit", "RuntimeError: it called sys.exit('no')"),
+        ("BaseException", "RuntimeError: it raised BaseException('no')"),
+        ("KeyboardInterrupt", "RuntimeError: it raised KeyboardInterrupt('no')"),
+        ("GeneratorExit", "RuntimeError: it raised GeneratorExit('no')"),
+    ]:
         failure = f"throw({kind}('no'))"
         for point in ["on_import", "coinage", "change", "attach"]:
-            expect_refusal(run(**{point: failure}), f"{kind}: no")
+            expect_refusal(run(**{point: failure}), reason)
         # The old module's code may also run while its answer is read.
-        expect_refusal(run(attach=f"defaultdict(lambda: {failure})"), f"{kind}: no")
+        expect_refusal(run(attach=f"defaultdict(lambda: {failure})"), reason)
 
 
 def test_a_tree_of_other_words_is_refused():
