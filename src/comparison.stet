@@ -83,6 +83,14 @@ pub fn compare(spellings: [Spelling]) -> Comparison {
     if is_old_tree(tree, spellings) and fits(tree, spellings) { never fails OldTreeError }
   }
 
+  // And it only fails if the old module did, or gave a tree that's refused.
+  claim if fails {
+    (OldModule.attach_in_date_order returned _ and fails OldTreeError)
+      or OldModule.attach_in_date_order failed _
+      or OldModule.coinage_price failed _
+      or OldModule.change_price failed _
+  }
+
   old_tree = ask_for_old_tree(spellings)
   priced = price_links(spellings)
   if not priced.allows(old_tree) { fail OldTreeError.misfit }

@@ -32,14 +32,17 @@ fn read_spellings(file: cli.FileOrDash?) -> List<Spelling> {
 fn run(options: Options) {
   // All that's printed is the report on the comparison of the spellings that were read.
   claim if succeeds {
-    any read_spellings(_) returned words {
-      any comparison.compare(compared) returned both {
+    any read_spellings(file) returned words {
+      file == options.file and any comparison.compare(compared) returned both {
         compared == words and any report.render(drawn) returned text {
           drawn == both and io.printed() == text.bytes
         }
       }
     }
   }
+
+  // Nothing is printed unless there are two trees that keep the rules.
+  claim comparison.compare returned _ or io.printed() == "".bytes
 
   words = read_spellings(options.file)
   both = comparison.compare(words) catch e {
