@@ -147,12 +147,49 @@ fn ask_for_old_tree(spellings: [Spelling]) -> Tree {
 // The nearest ancestor in the new tree that's definitely later than the spelling. A parent never
 // is, but a wide range in between can join two ranges that don't overlap.
 pub fn Comparison.later_ancestor(self, spelling: Size) -> Size? {
+  require spelling < @spellings.size
+
+  // No caution is false, and none is missed.
+  claim if result is some(found) {
+    @is_later(found, spelling) and any steps: Int { @new_tree.ancestor(spelling, steps) == found }
+  }
+
+  claim every steps: Int {
+    if @new_tree.ancestor(spelling, steps) is some(other) and @is_later(other, spelling) {
+      result is not none
+    }
+  }
+
+  claim never panics
+  claim terminates
+
   latest = @spellings[spelling].first_seen.latest
   var current = spelling
+  spec var climbed = 0
   while @new_tree.origins[current] is :parent(ancestor) {
+    invariant current < @spellings.size and not @is_later(current, spelling)
+    invariant 0 <= climbed <= @new_tree.generations[spelling] - @new_tree.generations[current]
+    invariant every steps: Int {
+      if steps >= climbed {
+        @new_tree.ancestor(spelling, steps) == @new_tree.ancestor(current, steps - climbed)
+      } else {
+        not (@new_tree.ancestor(spelling, steps) is some(other) and @is_later(other, spelling))
+      }
+    }
+
+    decreases @new_tree.generations[current]
+
+    spec climbed += 1
+    prove @new_tree.ancestor(spelling, climbed) == ancestor
     if @spellings[ancestor].first_seen.earliest > latest { return ancestor }
     current = ancestor
   }
 
   none
+}
+
+spec fn Comparison.is_later(self, one: Int, other: Int) -> Bool {
+  @spellings.get(one) is some(later)
+    and @spellings.get(other) is some(earlier)
+    and earlier.first_seen.latest < later.first_seen.earliest
 }
