@@ -155,6 +155,7 @@ fn cycle_through(newest: Size, groups: [Group], outermost: [Size?]) -> List<Bool
       }
     }
 
+    // Any loop goes through each group that's been followed so far.
     invariant every set: Subset {
       if is_loop(groups, set) {
         visits(groups, set, current) and every index, is_on in is_on_cycle {

@@ -137,7 +137,6 @@ proof fn child_can_be_clear(step: Step, tree: Tree, parent: Size, child: Size) {
     index = last_entered(step.groups, link)
     apart = step.groups[index]
     region_is_next(step)
-    prove apart.members.size == tree.origins.size and group.members.size == tree.origins.size
 
     follows_entrant(tree, group, apart, child)
 

@@ -171,8 +171,10 @@ pub proof fn trap_has_entrant(
       member_stays_inside(groups, inner, way_in, origins, way_in.child)
     }
 
-    // But any loop goes through every part of the cycle, including the entrant's.
+    // But any loop goes through every part of the cycle.
     prove contraction.is_loop(earlier, inside)
+
+    // That includes the entrant's.
     prove contraction.visits(earlier, inside, last_around(earlier, link.child))
   }
 }

@@ -31,6 +31,7 @@ proof fn elder_is_reached(step: Step, tree: Tree, child: Int, elder: Int) {
   claim step.is_reached[elder]
   decreases tree.generations[elder]
 
+  // The tree enters the group only once.
   prove step.group().has_one_entrant(tree.origins)
 
   // Any member would descend from `child`, and so be younger.
