@@ -4,15 +4,20 @@
 - **Where is the old Python module?** It didn't come with the spec, so legacy/slang_tree.py is a
   stand-in, written from the spec's description, and its prices are invented. The real one can take
   its place behind src/old_module.py. Prices have to be whole numbers from 0 to 2^32 - 1, so that
-  ties are exact. If the real ones are fractions, scale them there.
+  ties are exact. If the real ones are fractions, scale them there. It runs in a sandbox, with no
+  network and only the files in requirements.txt, and isn't called on the thread that imported it.
 - **What does a fresh coinage cost?** The spec doesn't say, and if it were free, the cheapest tree
   would have no links at all. The old module prices it too, and both trees pay that price.
 - **May a grandparent be definitely later than its grandchild?** The spec's rule is about parents,
   and a spelling with a wide range can link a late one to an early one. Forbidding that would no
   longer be a minimum spanning arborescence, so it's allowed, with a caution below the new tree.
+  Ties aren't broken to avoid it, so an equally cheap tree may need no caution.
 - **What is an equally cheap alternative?** Here it's another parent, or a fresh coinage, that the
   spelling has in some whole tree of the same total cost. Other links may have to change with it, as
   when two spellings could each be the other's parent.
+- **Does an invisible character make a different spelling?** Here it does, since Persian and emoji
+  need their joiners. So a pasted "so" with a zero-width space gets a line of its own, which looks
+  just like that of "so". Such a pair could be refused as a repeat instead.
 
 ## Rules that must always hold
 1. Each spelling has exactly one parent, or is marked as a fresh coinage.
@@ -26,7 +31,8 @@
 - Capitals make a different spelling. Spaces around a cell, and how an accent is encoded, don't.
 - A spelling that's blank, is listed twice or has a control character is refused. One that has
   nothing but invisible characters, such as a zero-width space, is blank.
-- Columns are found by name, in any order and any case, and other columns are ignored.
+- Columns are found by name, in any order and any case, and other columns are ignored. Only the
+  three that are needed have to have unique names. Every row has as many cells as the header.
 - A year has four digits, from 0001 to 9999.
 - Of several cheapest trees, the one that's printed keeps as many of the old tree's links as any.
 - Only the new tree's links are marked. A fresh coinage counts as a link, so it can be marked too.

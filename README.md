@@ -72,11 +72,14 @@ are in src/comparison.stet and src/trees.stet, and the reasoning is in src/proof
 
 **Also proved:**
 
-- If the old module answers every question, and its tree keeps the first two rules, the search for
-  the new tree and its alternatives ends with an answer, and never panics. That supposes enough
-  memory and fewer than 2^31 spellings, and doesn't say how long it takes.
-- Reading the CSV never panics, and never gives the same spelling twice.
+- A comparison only fails if the old module does, or if its tree breaks one of the first two rules.
+- Once the old module has answered, the search for the new tree and its alternatives ends, and never
+  panics. That supposes enough memory and fewer than 2^31 spellings, and doesn't say how long it takes.
+- The search behind the cautions finds an ancestor that's definitely later if, and only if, a
+  spelling has one.
+- Reading the CSV never panics, and never gives two spellings that have the same characters.
 - When it succeeds, `run` in src/main.stet has printed just the report on the spellings that it read.
+  If reading or comparing them fails, it has printed nothing.
 
 **Checked on every run:** what the old module answers. Each price has to be a whole number in range,
 and its tree has to keep the first two rules.
@@ -85,7 +88,9 @@ and its tree has to keep the first two rules.
 
 - Drawing the report: the branches, the order of siblings, the prices and totals, the marks and the
   cautions. The whole text is compared with a plain model's, on 1,000 random families.
-- That no alternative is listed twice, and their order.
-- That the CSV's spellings and dates are read correctly. The proofs take them as they were read.
+- That no alternative is listed twice, their order, and that a caution names the nearest ancestor
+  that's definitely later.
+- That a good CSV file is accepted, and that all of its spellings and dates are read correctly, on
+  2,000 random lists in random layouts. The proofs take them as they were read.
 - src/old_module.py, which passes questions to the old module and checks its prices.
   test/bad_module.py runs the built program on modules that misbehave.
