@@ -72,7 +72,8 @@ are in src/comparison.stet and src/trees.stet, and the reasoning is in src/proof
 
 **Also proved:**
 
-- A comparison only fails if the old module does, or if its tree breaks one of the first two rules.
+- A comparison only fails if the old module does, or gives a bad price, or a tree that breaks one of
+  the first two rules.
 - Once the old module has answered, the search for the new tree and its alternatives ends, and never
   panics. That supposes enough memory and fewer than 2^31 spellings, and doesn't say how long it takes.
 - The search behind the cautions finds an ancestor that's definitely later if, and only if, a
