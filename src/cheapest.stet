@@ -8,7 +8,7 @@ import ./trees { Origin, Tree }
 
 // Of several equally cheap trees, this picks one that keeps the most of the `preferred` origins.
 pub fn cheapest_tree(priced: Prices, preferred: [Origin] = []) -> Tree {
-  proved require priced.is_within_limits()
+  proved require priced.is_within_limits() and priced.is_rooted()
   claim priced.is_cheapest(result)
   claim every rival: Tree {
     if priced.is_cheapest(rival) {
@@ -45,7 +45,8 @@ fn favoring(priced: Prices, preferred: [Origin]) -> Prices {
       row.parents[parent].map(price => weigh(price, scale, favorite == Origin.parent(parent)))
     })
 
-    rows.push(Row { coinage: weigh(row.coinage, scale, favorite == Origin.coinage), parents })
+    coinage = row.coinage.map(price => weigh(price, scale, favorite == Origin.coinage))
+    rows.push(Row { coinage, parents })
   }
 
   Prices { rows }

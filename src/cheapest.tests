@@ -1,4 +1,4 @@
-import ./model { all_cheapest, random_prices }
+import ./model { all_cheapest, random_prices, random_prices_with_few_coinages }
 import ./prices { Row }
 
 test "a cycle is broken where that costs least, and not at its cheapest coinage" {
@@ -12,6 +12,26 @@ test "a cycle is broken where that costs least, and not at its cheapest coinage"
 test "the tree is among the cheapest that trying every tree finds" {
   for seed in 0..2000 {
     priced = random_prices(u64(seed), seed % 7)
+    expect all_cheapest(priced).has(cheapest_tree(priced).origins)
+  }
+}
+
+test "a coinage that's ruled out is never used, however dear the other links are" {
+  dearest = u32.max_value()
+  priced = Prices {
+    rows: [
+      Row { coinage: none, parents: [none, 0, none] },
+      Row { coinage: none, parents: [0, none, dearest] },
+      Row { coinage: dearest, parents: [0, 0, none] },
+    ],
+  }
+
+  expect cheapest_tree(priced).origins == [:parent(1), :parent(2), :coinage]
+}
+
+test "the tree is among the cheapest when coinages are ruled out" {
+  for seed in 0..2000 {
+    priced = random_prices_with_few_coinages(u64(seed), seed % 7)
     expect all_cheapest(priced).has(cheapest_tree(priced).origins)
   }
 }

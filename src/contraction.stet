@@ -53,7 +53,7 @@ pub spec fn Group.has_entrant(self, origins: [Origin], child: Int) -> Bool {
 }
 
 pub fn contract(priced: Prices) -> Contraction {
-  proved require priced.is_square()
+  proved require priced.is_square() and priced.is_rooted()
   claim never panics
   claim terminates
   claim result.slack.rows.size == priced.rows.size and result.is_complete()
@@ -178,7 +178,10 @@ fn cycle_through(newest: Size, groups: [Group], outermost: [Size?]) -> List<Bool
 
 fn charge_toll(edit slack: Prices, members: [Bool]) -> Group {
   proved require slack.is_square() and members.size == slack.rows.size and members.has(true)
-  claim is_tolled(old slack, slack, members, result.toll) and slack.is_square()
+  proved require slack.is_rooted()
+  claim is_tolled(old slack, slack, members, result.toll)
+    and slack.is_square()
+    and slack.is_rooted()
   claim result.members == members and result.is_way_in(result.entry)
   claim (old slack).offer(result.entry.child, result.entry.origin) == result.toll
   claim never panics
@@ -201,6 +204,7 @@ fn charge_toll(edit slack: Prices, members: [Bool]) -> Group {
 
 fn cheapest_entry(slack: Prices, members: [Bool]) -> (Link, Price) {
   proved require slack.is_square() and members.size == slack.rows.size and members.has(true)
+  proved require slack.is_rooted()
   claim result.0.child < slack.rows.size and members.get(result.0.child) == true
   claim is_outside(members, result.0.origin)
   claim slack.offer(result.0.child, result.0.origin) == result.1
@@ -210,35 +214,39 @@ fn cheapest_entry(slack: Prices, members: [Bool]) -> (Link, Price) {
 
   claim never panics
 
-  first = members.find(true) else panic("a group has a member")
-  var entry = Link { child: first, origin: :coinage }, toll = slack.rows[first].coinage
+  var best: (Link, Price)? = none
   for child, row in slack.rows {
     if not members[child] { continue }
-    (origin, price) = cheapest_outside(row, members)
-    if price < toll {
-      entry = Link { child, origin }
-      toll = price
+    (origin, price) = cheapest_outside(row, members) else continue
+    if best is some((_, toll)) and toll <= price { continue }
+    best = (Link { child, origin }, price)
+  }
+
+  best else panic("each group has a way in")
+}
+
+fn cheapest_outside(row: Row, members: [Bool]) -> (Origin, Price)? {
+  proved require row.parents.size == members.size
+  claim if result is some((origin, price)) {
+    is_outside(members, origin) and row.price(origin) == price and can_pay(row, members, price)
+  } else {
+    every origin: Origin {
+      if is_outside(members, origin) { row.price(origin) is none }
     }
   }
 
-  (entry, toll)
-}
-
-fn cheapest_outside(row: Row, members: [Bool]) -> (Origin, Price) {
-  proved require row.parents.size == members.size
-  claim is_outside(members, result.0) and row.price(result.0) == result.1
-  claim can_pay(row, members, result.1)
   claim never panics
 
   var origin = Origin.coinage, lowest = row.coinage
   for parent, offer in row.parents {
-    if not members[parent] and offer is some(price) and price < lowest {
-      origin = :parent(parent)
-      lowest = price
-    }
+    if members[parent] { continue }
+    price = offer else continue
+    if lowest is some(best) and best <= price { continue }
+    origin = :parent(parent)
+    lowest = price
   }
 
-  (origin, lowest)
+  (origin, try lowest)
 }
 
 fn discount(edit row: Row, members: [Bool], toll: Price) {
@@ -246,7 +254,7 @@ fn discount(edit row: Row, members: [Bool], toll: Price) {
   claim is_discounted(old row, row, members, toll) and row.parents.size == members.size
   claim never panics
 
-  row.coinage -= toll
+  if row.coinage is some(price) { row.coinage = price - toll }
   for parent in 0..row.parents.size {
     if not members[parent] and row.parents[parent] is some(price) {
       row.parents[parent] = price - toll

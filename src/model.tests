@@ -24,6 +24,32 @@ pub fn random_prices(seed: u64, count: Size) -> Prices {
   Prices { rows }
 }
 
+// The same, with most coinages ruled out, but never so many that no tree is left.
+pub fn random_prices_with_few_coinages(seed: u64, count: Size) -> Prices {
+  var priced = random_prices(seed, count), rng = random.new(~seed)
+  for child in 0..count {
+    coinage = priced.rows[child].coinage
+    if rng.chance(0.8) { priced.rows[child].coinage = none }
+    if not untraceable(priced).is_empty() { priced.rows[child].coinage = coinage }
+  }
+
+  priced
+}
+
+// The spellings that no chain of priced links leads to from a coinage.
+pub fn untraceable(priced: Prices) -> List<Size> {
+  var left = List.filled_by(priced.rows.size, child => Size(child))
+  for _ in priced.rows {
+    left = left.filter(child => {
+      row = priced.rows[child]
+      row.coinage is none
+        and every parent, offer in row.parents { offer is none or left.has(parent) }
+    })
+  }
+
+  left
+}
+
 data Choice { origins: List<Origin>, cost: Int }
 
 // Whether the last spelling is its own ancestor, given that none of the others was before it.
@@ -40,7 +66,8 @@ fn closes_cycle(origins: [Origin]) -> Bool {
 pub fn all_cheapest(priced: Prices) -> List<List<Origin>> {
   var choices: List<Choice> = [Choice { origins: [], cost: 0 }]
   for row in priced.rows {
-    var offers: List<(Origin, Int)> = [(:coinage, row.coinage)]
+    var offers = List<(Origin, Int)>()
+    if row.coinage is some(price) { offers.push((:coinage, price)) }
     for parent, offer in row.parents {
       if offer is some(price) { offers.push((:parent(parent), price)) }
     }

@@ -1,11 +1,11 @@
 // The price of every link that a tree may use.
-import ./trees { Origin, Tree }
+import ./trees { Origin, Subset, Tree }
 
 pub type Price = Int where it >= 0
 
-// One spelling's price as a fresh coinage, and as the child of each spelling that may be its
-// parent.
-pub data Row { coinage: Price, parents: List<Price?> }
+// One spelling's price as a fresh coinage, and as the child of each spelling. A link that's ruled
+// out has none.
+pub data Row { coinage: Price?, parents: List<Price?> }
 
 pub fn Row.price(self, origin: Origin) -> Price? {
   // The code and the claims about costs both rely on this.
@@ -36,11 +36,30 @@ pub spec fn Prices.is_within_limits(self) -> Bool {
 }
 
 pub spec fn Row.is_within_limits(self) -> Bool {
-  @coinage <= u32.max_value() and every offer in @parents { (offer else 0) <= u32.max_value() }
+  (@coinage else 0) <= u32.max_value()
+    and every offer in @parents { (offer else 0) <= u32.max_value() }
 }
 
 pub spec fn Prices.offer(self, child: Int, origin: Origin) -> Int? {
   try (try @rows.get(child)).price(origin)
+}
+
+// Some link that has a price leads into the set, from a coinage or from a spelling outside it.
+pub spec fn Prices.has_way_into(self, set: Subset) -> Bool {
+  any child in 0..@rows.size {
+    set.has(child) and any origin: Origin {
+      not set.has_parent(origin) and @offer(child, origin) is not none
+    }
+  }
+}
+
+// No spellings are cut off from every coinage, which is all that it takes for a tree to be allowed.
+pub spec fn Prices.is_rooted(self) -> Bool {
+  every set: Subset {
+    every member in 0..@rows.size {
+      if set.has(member) { @has_way_into(set) }
+    }
+  }
 }
 
 // Whether the tree is of these spellings, and uses only links that have a price.

@@ -3,10 +3,11 @@ import ./old_module { OldModule }
 import ./prices { Price, Prices, Row }
 import ./spellings { Spelling }
 
-// A row has a price for every other spelling that isn't definitely later, and for no others.
+// A row has a price for a coinage, and for just the other spellings that aren't definitely later.
 pub spec fn offers_possible_parents(spellings: [Spelling], child: Int, row: Row) -> Bool {
   0 <= child < spellings.size
     and row.parents.size == spellings.size
+    and row.coinage is not none
     and every parent, price in row.parents {
       (price is none)
         == (parent == child
@@ -19,7 +20,7 @@ pub spec fn is_quoted(spellings: [Spelling], child: Int, row: Row) -> Bool {
   0 <= child < spellings.size
     and row.parents.size == spellings.size
     and (any OldModule.coinage_price(word) returned quote {
-      word == spellings[child].text and quote == row.coinage
+      word == spellings[child].text and row.coinage is some(price) and quote == price
     })
     and every parent, offer in row.parents {
       if offer is some(price) { is_quote(spellings[parent], spellings[child], price) }

@@ -97,7 +97,7 @@ data Drawing { both: Comparison, origins: List<Origin>, is_marked: Bool }
 
 fn Drawing.price(self, child: Size) -> Int {
   row = @both.priced.rows[child]
-  :parent(parent) = @origins[child] else return row.coinage
+  :parent(parent) = @origins[child] else return row.coinage else panic("the link has a price")
   row.parents[parent] else panic("the link has a price")
 }
 

@@ -13,7 +13,7 @@ import ./trees { Origin, Subset, Tree, is_acyclic, is_trap }
 
 // Each spelling's list begins with its coinage, if that's in it, and has its parents in order.
 pub fn cheapest_origins(priced: Prices) -> List<List<Origin>> {
-  proved require priced.is_within_limits()
+  proved require priced.is_within_limits() and priced.is_rooted()
   claim result.size == priced.rows.size
   claim every tree: Tree {
     if priced.is_cheapest(tree) {

@@ -1,5 +1,5 @@
 import ./cheapest { cheapest_tree }
-import ./model { all_cheapest, random_prices }
+import ./model { all_cheapest, random_prices, random_prices_with_few_coinages }
 import ./prices { Row }
 
 fn all_origins(count: Size) -> List<Origin> {
@@ -33,12 +33,23 @@ test "the origins are those that trying every tree finds" {
   }
 }
 
+test "they are too when coinages are ruled out" {
+  for seed in 0..2000 {
+    count = seed % 7
+    priced = random_prices_with_few_coinages(u64(seed), count)
+    best = all_cheapest(priced)
+    expect cheapest_origins(priced) == List.filled_by(count, child => {
+      all_origins(count).filter(origin => best.any(tree => tree[child] == origin))
+    })
+  }
+}
+
 fn lowest_cost(priced: Prices) -> Int { priced.total(cheapest_tree(priced)) }
 
 // Leaves the child no other parent, and makes its coinage too dear unless that's the origin.
 fn forcing(take priced: Prices, child: Size, origin: Origin) -> Prices {
   edit row = priced.rows[child]
-  if origin != :coinage { row.coinage += 1000 }
+  if origin != :coinage { row.coinage = row.coinage.map(price => price + 1000) }
   for parent in 0..row.parents.size {
     if origin != :parent(parent) { row.parents[parent] = none }
   }

@@ -5,16 +5,24 @@ spec fn weight(price: Int, scale: Int, is_preferred: Bool) -> Int {
   price * scale + (if is_preferred { 0 } else { 1 })
 }
 
+spec fn is_weighted_offer(offer: Price?, weighted: Price?, scale: Int, is_preferred: Bool) -> Bool {
+  if offer is some(price) {
+    weighted is some(found) and found == weight(price, scale, is_preferred)
+  } else {
+    weighted is none
+  }
+}
+
 spec fn is_weighted_row(row: Row, weighted: Row, scale: Int, favorite: Origin?) -> Bool {
-  weighted.coinage == weight(row.coinage, scale, favorite is some(:coinage))
+  is_weighted_offer(row.coinage, weighted.coinage, scale, favorite is some(:coinage))
     and weighted.parents.size == row.parents.size
     and every parent, offer in row.parents {
-      if offer is some(price) {
-        weighted.parents[parent] is some(found)
-          and found == weight(price, scale, favorite is some(:parent(liked)) and liked == parent)
-      } else {
-        weighted.parents[parent] is none
-      }
+      is_weighted_offer(
+        offer,
+        weighted.parents[parent],
+        scale,
+        favorite is some(:parent(liked)) and liked == parent,
+      )
     }
 }
 

@@ -16,7 +16,7 @@ spec fn is_charged(before: Prices, after: Prices, groups: [Group]) -> Bool {
 
 // No link from outside the group costs less than `toll`.
 spec fn can_pay(row: Row, members: [Bool], toll: Int) -> Bool {
-  row.coinage >= toll and every parent, offer in row.parents {
+  (if row.coinage is some(price) { price >= toll }) and every parent, offer in row.parents {
     if members.get(parent) != true and offer is some(price) { price >= toll }
   }
 }
@@ -49,6 +49,7 @@ spec fn is_tolled(before: Prices, after: Prices, members: [Bool], toll: Int) -> 
 spec fn is_under_way(priced: Prices, groups: [Group], slack: Prices, outermost: [Size?]) -> Bool {
   slack.rows.size == priced.rows.size
     and slack.is_square()
+    and slack.is_rooted()
     and is_charged(priced, slack, groups)
     and is_nested(groups, priced.rows.size)
     and has_tight_entries(groups, slack)
