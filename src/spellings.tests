@@ -1,3 +1,4 @@
+import csv
 import random
 
 fn parse_rows(rows: Str) -> List<Spelling> { parse("spelling,earliest,latest\n{rows}") }
@@ -77,7 +78,7 @@ test "a bad date is refused" {
 }
 
 test "the header is required" {
-  expect parse(each("", "so,2003,2004", "spelling,earliest\nso,2003")) fails BadHeader {}
+  expect parse(each("", "so,2003,2004", "spelling,earliest\nso,2003")) fails sheets.BadHeader { .. }
 }
 
 test "columns that are ignored may share a name" {
