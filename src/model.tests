@@ -1,5 +1,6 @@
 // A slow, plain model for the tests, which tries every way to give each spelling an origin.
 import random
+import ./findings { Finding }
 import ./old_module { OldModule }
 import ./prices { Price, Prices, Row }
 import ./spellings { Spelling }
@@ -94,6 +95,42 @@ pub fn random_spellings(seed: u64, count: Size) -> List<Spelling> {
   }
 
   spellings.parse(source)
+}
+
+// Good rows of evidence, which often repeat, disagree or leave no tree.
+pub fn random_findings(seed: u64, words: [Spelling]) -> List<Finding> {
+  var rng = random.new(~seed), rows = List<Finding>()
+  for _ in 0..rng.below(2 * words.size + 1) {
+    (spelling, parent) = (rng.below(words.size), rng.below(words.size))
+    is_coinage = parent == spelling or rng.chance(0.2)
+    is_later = words[spelling].first_seen.latest < words[parent].first_seen.earliest
+    rows.push(Finding {
+      spelling,
+      origin: if is_coinage { :coinage } else { :parent(parent) },
+      is_attested: (is_coinage or not is_later) and rng.chance(0.5),
+    })
+  }
+
+  rows
+}
+
+// Leaves a price only on the links that a tree may have if it keeps the evidence.
+pub fn keeping(take priced: Prices, rows: [Finding]) -> Prices {
+  for child in 0..priced.rows.size {
+    own = rows.filter(row => row.spelling == child)
+    if not is_possible(:coinage, own) { priced.rows[child].coinage = none }
+    for parent in 0..priced.rows.size {
+      if not is_possible(:parent(parent), own) { priced.rows[child].parents[parent] = none }
+    }
+  }
+
+  priced
+}
+
+fn is_possible(origin: Origin, own: [Finding]) -> Bool {
+  named = own.filter(row => row.is_attested).map(row => row.origin)
+  denied = own.filter(row => not row.is_attested).map(row => row.origin)
+  (named.is_empty() or named.has(origin)) and not denied.has(origin)
 }
 
 // An old module with arbitrary low prices, and an arbitrary tree that keeps the rules.
