@@ -1,4 +1,4 @@
-import ./model { all_cheapest, random_prices, random_prices_with_few_coinages }
+import ./model { all_cheapest, count_shared, random_prices, random_prices_with_few_coinages }
 import ./prices { Row }
 
 test "a cycle is broken where that costs least, and not at its cheapest coinage" {
@@ -34,15 +34,6 @@ test "the tree is among the cheapest when coinages are ruled out" {
     priced = random_prices_with_few_coinages(u64(seed), seed % 7)
     expect all_cheapest(priced).has(cheapest_tree(priced).origins)
   }
-}
-
-fn count_shared(origins: [Origin], preferred: [Origin]) -> Int {
-  var shared_links = 0
-  for child, origin in origins {
-    if origin == preferred[child] { shared_links += 1 }
-  }
-
-  shared_links
 }
 
 test "of the cheapest trees, it picks one that keeps the most preferred links" {

@@ -114,7 +114,7 @@ fn improve_on(take old_tree: Tree, spellings: [Spelling], take priced: Prices) -
   Comparison { spellings, priced, old_tree, new_tree, alternatives }
 }
 
-fn other_origins(take origins: List<List<Origin>>, tree: Tree) -> List<List<Origin>> {
+pub fn other_origins(take origins: List<List<Origin>>, tree: Tree) -> List<List<Origin>> {
   proved require origins.size == tree.origins.size
   claim result.size == tree.origins.size
   claim every child, others in result {

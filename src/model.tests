@@ -84,6 +84,15 @@ pub fn all_cheapest(priced: Prices) -> List<List<Origin>> {
   choices.filter(choice => choice.cost == lowest).map(choice => choice.origins)
 }
 
+pub fn count_shared(origins: [Origin], preferred: [Origin]) -> Int {
+  var shared_links = 0
+  for child, origin in origins {
+    if origin == preferred[child] { shared_links += 1 }
+  }
+
+  shared_links
+}
+
 // Ranges that often tie, nest and chain. Each spelling is a letter, and they're in no order.
 pub fn random_spellings(seed: u64, count: Size) -> List<Spelling> {
   var rng = random.new(seed), letters = "abcdefghijkl".char_list()

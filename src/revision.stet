@@ -1,0 +1,74 @@
+// The evidence tree, beside the comparison that it revises.
+import ./cheapest { cheapest_tree }
+import ./comparison { Comparison, fits, other_origins }
+import ./evidence { Evidence }
+import ./prices { Prices, Row }
+import ./ties { cheapest_origins }
+import ./trees { Origin, Tree }
+
+pub type Revision {
+  pub readonly both: Comparison,
+  pub readonly evidence: Evidence,
+  pub readonly tree: Tree,
+  pub readonly alternatives: List<List<Origin>>,  // To each spelling's link in this tree.
+}
+  claim is_candidate(@tree, @both, @evidence)
+  claim every rival: Tree {
+    if is_candidate(rival, @both, @evidence) {
+      @both.priced.cost(@tree) <= @both.priced.cost(rival)
+    }
+  }
+  // Of the cheapest candidates, none keeps more of the new tree's links.
+  claim every rival: Tree {
+    if is_candidate(rival, @both, @evidence)
+        and @both.priced.cost(rival) == @both.priced.cost(@tree) {
+      rival.count_shared(@both.new_tree.origins) <= @tree.count_shared(@both.new_tree.origins)
+    }
+  }
+  // A link's alternatives are just the other origins that its spelling has in those candidates.
+  claim @alternatives.size == @both.spellings.size
+  claim every child in 0..@alternatives.size {
+    every origin: Origin {
+      @alternatives[child].has(origin)
+        == (@tree.origins.get(child) != origin and any rival: Tree {
+          is_candidate(rival, @both, @evidence)
+            and @both.priced.cost(rival) == @both.priced.cost(@tree)
+            and rival.origins.get(child) == origin
+        })
+    }
+  }
+
+// The tree keeps the rules about origins and dates, and all of the evidence.
+spec fn is_candidate(tree: Tree, both: Comparison, evidence: Evidence) -> Bool {
+  fits(tree, both.spellings) and evidence.is_kept_by(tree)
+}
+
+pub fn revise(take both: Comparison, take evidence: Evidence) -> Revision {
+  proved require evidence.can_trace_all(both.spellings)
+  claim result.both == old both and result.evidence == old evidence
+  claim never panics
+  claim terminates
+
+  open = restricted(both.priced, evidence)
+  tree = cheapest_tree(open, preferred: both.new_tree.origins)
+  alternatives = other_origins(cheapest_origins(open), tree)
+  Revision { both, evidence, tree, alternatives }
+}
+
+// The same prices, for just the links that the evidence allows.
+fn restricted(priced: Prices, evidence: Evidence) -> Prices {
+  Prices {
+    rows: List.filled_by(priced.rows.size, child => {
+      restricted_row(priced.rows[child], child, evidence)
+    }),
+  }
+}
+
+fn restricted_row(row: Row, child: Size, evidence: Evidence) -> Row {
+  Row {
+    coinage: if evidence.allows(child, :coinage) { row.coinage } else { none },
+    parents: List.filled_by(row.parents.size, parent => {
+      if evidence.allows(child, :parent(parent)) { row.parents[parent] } else { none }
+    }),
+  }
+}
