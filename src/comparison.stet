@@ -144,18 +144,18 @@ fn ask_for_old_tree(spellings: [Spelling]) -> Tree {
   Tree.of(origins) else fail OldTreeError.not_a_tree
 }
 
-// The nearest ancestor in the new tree that's definitely later than the spelling. A parent never
+// The nearest ancestor in the tree that's definitely later than the spelling. A parent never
 // is, but a wide range in between can join two ranges that don't overlap.
-pub fn Comparison.later_ancestor(self, spelling: Size) -> Size? {
-  require spelling < @spellings.size
+pub fn Comparison.later_ancestor(self, tree: Tree, spelling: Size) -> Size? {
+  require tree.origins.size == @spellings.size and spelling < @spellings.size
 
   // No caution is false, and none is missed.
   claim if result is some(found) {
-    @is_later(found, spelling) and any steps: Int { @new_tree.ancestor(spelling, steps) == found }
+    @is_later(found, spelling) and any steps: Int { tree.ancestor(spelling, steps) == found }
   }
 
   claim every steps: Int {
-    if @new_tree.ancestor(spelling, steps) is some(other) and @is_later(other, spelling) {
+    if tree.ancestor(spelling, steps) is some(other) and @is_later(other, spelling) {
       result is not none
     }
   }
@@ -166,21 +166,21 @@ pub fn Comparison.later_ancestor(self, spelling: Size) -> Size? {
   latest = @spellings[spelling].first_seen.latest
   var current = spelling
   spec var climbed = 0
-  while @new_tree.origins[current] is :parent(ancestor) {
+  while tree.origins[current] is :parent(ancestor) {
     invariant current < @spellings.size and not @is_later(current, spelling)
-    invariant 0 <= climbed <= @new_tree.generations[spelling] - @new_tree.generations[current]
+    invariant 0 <= climbed <= tree.generations[spelling] - tree.generations[current]
     invariant every steps: Int {
       if steps >= climbed {
-        @new_tree.ancestor(spelling, steps) == @new_tree.ancestor(current, steps - climbed)
+        tree.ancestor(spelling, steps) == tree.ancestor(current, steps - climbed)
       } else {
-        not (@new_tree.ancestor(spelling, steps) is some(other) and @is_later(other, spelling))
+        not (tree.ancestor(spelling, steps) is some(other) and @is_later(other, spelling))
       }
     }
 
-    decreases @new_tree.generations[current]
+    decreases tree.generations[current]
 
     spec climbed += 1
-    prove @new_tree.ancestor(spelling, climbed) == ancestor
+    prove tree.ancestor(spelling, climbed) == ancestor
     if @spellings[ancestor].first_seen.earliest > latest { return ancestor }
     current = ancestor
   }

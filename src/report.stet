@@ -1,6 +1,8 @@
-// Draws the two trees as text.
+// Draws the trees as text.
 import unicode
 import ./comparison { Comparison }
+import ./evidence { Evidence }
+import ./revision { Revision }
 import ./trees { Origin, Tree }
 
 const legend = "* An equally cheap tree has this link instead. Others may have to change with it.\n"
@@ -10,18 +12,52 @@ pub fn render(both: Comparison) -> Text {
   new_cost = both.priced.total(both.new_tree)
   saving = if new_cost == old_cost { "the same" } else { "{old_cost - new_cost} less" }
 
+  no_evidence = Evidence.of([])
+
   var text = "Old tree, attached in date order: costs {old_cost}\n"
-  text += draw(both, both.old_tree, List.filled(both.spellings.size, List<Origin>()))
+  text += draw(both, both.old_tree, List.filled(both.spellings.size, List<Origin>()), no_evidence)
   text += "\nNew tree, the cheapest: costs {new_cost}, which is {saving}\n"
-  text += draw(both, both.new_tree, both.alternatives)
-  if both.alternatives.any(others => not others.is_empty()) { text += "\n{legend}" }
-  text + cautions(both)
+  text + draw_with_notes(both, both.new_tree, both.alternatives, no_evidence)
 }
 
-fn cautions(both: Comparison) -> Text {
+// What follows the report on the other two trees.
+pub fn render_revision(revised: Revision) -> Text {
+  both = revised.both
+  cost = both.priced.total(revised.tree)
+  extra = cost - both.priced.total(both.new_tree)
+  difference = if extra == 0 { "the same as" } else { "{extra} more than" }
+
+  var text = "\nEvidence tree: costs {cost}, which is {difference} the new tree\n"
+  text += draw_with_notes(both, revised.tree, revised.alternatives, revised.evidence)
+  text + changes(both, revised.tree)
+}
+
+fn changes(both: Comparison, tree: Tree) -> Text {
   var text = ""
   for position, spelling in both.spellings {
-    ancestor = both.later_ancestor(position) else continue
+    (now, before) = (tree.origins[position], both.new_tree.origins[position])
+    if now == before { continue }
+    text += "Changed: \"{spelling.text}\" is {describe(both, now)}, not {describe(both, before)}.\n"
+  }
+
+  if text.is_empty() { "" } else { "\n{text}" }
+}
+
+fn draw_with_notes(
+  both: Comparison,
+  tree: Tree,
+  alternatives: [List<Origin>],
+  evidence: Evidence,
+) -> Text {
+  var text = draw(both, tree, alternatives, evidence)
+  if alternatives.any(others => not others.is_empty()) { text += "\n{legend}" }
+  text + cautions(both, tree)
+}
+
+fn cautions(both: Comparison, tree: Tree) -> Text {
+  var text = ""
+  for position, spelling in both.spellings {
+    ancestor = both.later_ancestor(tree, position) else continue
     name = both.spellings[ancestor].text
     text += "Caution: \"{spelling.text}\" descends from \"{name}\", which is definitely later.\n"
   }
@@ -29,7 +65,7 @@ fn cautions(both: Comparison) -> Text {
   if text.is_empty() { "" } else { "\n{text}" }
 }
 
-fn draw(both: Comparison, tree: Tree, alternatives: [List<Origin>]) -> Text {
+fn draw(both: Comparison, tree: Tree, alternatives: [List<Origin>], evidence: Evidence) -> Text {
   rows = outline(both, tree).map(line => {
     spelling = both.spellings[line.spelling]
     cells: List<Text> = [
@@ -37,26 +73,36 @@ fn draw(both: Comparison, tree: Tree, alternatives: [List<Origin>]) -> Text {
       spelling.dates,
       "{both.priced.link_price(tree, line.spelling)}",
     ]
-    cells + remarks(both, tree.origins[line.spelling], alternatives[line.spelling])
+    origin = tree.origins[line.spelling]
+    is_attested = evidence.attests(line.spelling, origin)
+    cells + remarks(both, origin, is_attested, alternatives[line.spelling])
   })
 
   unicode.format_table(rows, [:left, :left, :right])
 }
 
 // The last cell of a spelling's line, if it needs one.
-fn remarks(both: Comparison, origin: Origin, alternatives: [Origin]) -> List<Text> {
-  others = alternatives
-    .map(other => match other {
-      :coinage => "or a fresh coinage"
-      :parent(parent) => "or from \"{both.spellings[parent].text}\""
-    })
-    .join(", ")
+fn remarks(
+  both: Comparison,
+  origin: Origin,
+  is_attested: Bool,
+  alternatives: [Origin],
+) -> List<Text> {
+  var parts = List<Text>()
+  if origin == :coinage { parts.push("fresh coinage") }
+  if is_attested { parts.push("(attested)") }
+  if not alternatives.is_empty() {
+    others = alternatives.map(other => "or {describe(both, other)}").join(", ")
+    parts.push("* {others}")
+  }
 
-  match (origin, others.is_empty()) {
-    (:coinage, true) => ["fresh coinage"]
-    (:coinage, false) => ["fresh coinage * {others}"]
-    (:parent(_), true) => []
-    (:parent(_), false) => ["* {others}"]
+  if parts.is_empty() { [] } else { [parts.join(" ")] }
+}
+
+fn describe(both: Comparison, origin: Origin) -> Text {
+  match origin {
+    :coinage => "a fresh coinage"
+    :parent(parent) => "from \"{both.spellings[parent].text}\""
   }
 }
 

@@ -1,4 +1,5 @@
-import ./model { RandomModule, random_spellings }
+import ./findings { Finding }
+import ./model { RandomModule, random_findings, random_spellings }
 import ./old_module { OldModule }
 import ./spellings
 
@@ -92,8 +93,58 @@ test "siblings are in order of their earliest dates, then their latest, then as 
     """)
 }
 
+fn render_evidence(listed: Str, found: Str) -> Text {
+  words = spellings.parse("spelling,earliest,latest\n{listed}")
+  rows = findings.parse("spelling,finding,parent\n{found}", words)
+  render_revision(revision.revise(comparison.compare(words), Evidence.of(rows)))
+}
+
+test "an attested link says so, between its coinage and its alternatives" {
+  expect render_evidence("pls,2000,2001\nplz,2001,2001", "pls,coined,\npls,from,plz") == """
+
+    Evidence tree: costs 9, which is the same as the new tree
+    pls     2000 to 2001  7  fresh coinage (attested) * or from "plz"
+    └─ plz  2001          2  * or a fresh coinage
+
+    {legend}
+    """
+}
+
+test "the evidence tree has its own cautions, and lists its changes" {
+  expect render_evidence("so,2010,2010\nsoo,2000,2010\nzoo,2000,2000", "soo,from,so\nzoo,from,soo")
+    == """
+
+      Evidence tree: costs 9, which is the same as the new tree
+      so         2010          6  fresh coinage
+      └─ soo     2000 to 2010  1  (attested)
+         └─ zoo  2000          2  (attested)
+
+      Caution: "zoo" descends from "so", which is definitely later.
+
+      """
+  expect render_evidence("so,2010,2010\nsoo,2000,2010\nzoo,2000,2000", "zoo,coined,") == """
+
+    Evidence tree: costs 11, which is 2 more than the new tree
+    zoo       2000          7  fresh coinage (attested)
+    └─ soo    2000 to 2010  2
+       └─ so  2010          2
+
+    Changed: "so" is from "soo", not a fresh coinage.
+    Changed: "soo" is from "zoo", not from "so".
+    Changed: "zoo" is a fresh coinage, not from "soo".
+
+    """
+}
+
+expect render_evidence("", "") == "\nEvidence tree: costs 0, which is the same as the new tree\n"
+
 // A plain model of the report, which shares no code with it but the lining up of columns.
-data Drawing { both: Comparison, origins: List<Origin>, is_marked: Bool }
+data Drawing {
+  both: Comparison,
+  origins: List<Origin>,
+  alternatives: List<List<Origin>>,
+  found: List<Finding> = [],
+}
 
 fn Drawing.price(self, child: Size) -> Int {
   row = @both.priced.rows[child]
@@ -106,12 +157,18 @@ fn Drawing.cost(self) -> Int { List.filled_by(@origins.size, child => @price(chi
 fn Drawing.remark(self, child: Size) -> List<Text> {
   var parts = List<Text>(), others = List<Text>()
   if @origins[child] == :coinage { parts.push("fresh coinage") }
-  if @both.alternatives[child].has(:coinage) { others.push("a fresh coinage") }
-  for parent, word in @both.spellings {
-    if @both.alternatives[child].has(:parent(parent)) { others.push("from \"{word.text}\"") }
+  if @found.any(
+    row => row.is_attested and row.spelling == child and row.origin == @origins[child]
+  ) {
+    parts.push("(attested)")
   }
 
-  if @is_marked and others.size > 0 { parts.push("* or {others.join(", or ")}") }
+  if @alternatives[child].has(:coinage) { others.push("a fresh coinage") }
+  for parent, word in @both.spellings {
+    if @alternatives[child].has(:parent(parent)) { others.push("from \"{word.text}\"") }
+  }
+
+  if others.size > 0 { parts.push("* or {others.join(", or ")}") }
   if parts.is_empty() { [] } else { [parts.join(" ")] }
 }
 
@@ -164,8 +221,13 @@ fn Drawing.cautions(self) -> Text {
 }
 
 fn expected_report(both: Comparison) -> Text {
-  before = Drawing { both, origins: both.old_tree.origins, is_marked: false }
-  after = Drawing { both, origins: both.new_tree.origins, is_marked: true }
+  before = Drawing {
+    both,
+    origins: both.old_tree.origins,
+    alternatives: both.spellings.map(_ => List<Origin>()),
+  }
+
+  after = Drawing { both, origins: both.new_tree.origins, alternatives: both.alternatives }
   saving = before.cost() - after.cost()
   change = if saving == 0 { "the same" } else { "{saving} less" }
   paragraphs: List<Text> = [
@@ -183,6 +245,55 @@ test "the whole report is what a plain model draws" {
     with OldModule = RandomModule { seed: u64(seed) } {
       both = comparison.compare(random_spellings(u64(seed), seed % 13))
       expect render(both) == expected_report(both)
+    }
+  }
+}
+
+fn Drawing.changes(self) -> Text {
+  var text = ""
+  for child, word in @both.spellings {
+    name = word.text
+    text += match (@origins[child], @both.new_tree.origins[child]) {
+      (:coinage, :coinage) => ""
+      (:parent(now), :parent(before)) if now == before => ""
+      (:parent(now), :parent(before)) =>
+        "Changed: \"{name}\" is from {@quote(now)}, not from {@quote(before)}.\n"
+      (:coinage, :parent(before)) =>
+        "Changed: \"{name}\" is a fresh coinage, not from {@quote(before)}.\n"
+      (:parent(now), :coinage) =>
+        "Changed: \"{name}\" is from {@quote(now)}, not a fresh coinage.\n"
+    }
+  }
+
+  text
+}
+
+fn Drawing.quote(self, spelling: Size) -> Text { "\"{@both.spellings[spelling].text}\"" }
+
+fn expected_revision(revised: Revision, found: [Finding]) -> Text {
+  both = revised.both
+  before = Drawing { both, origins: both.new_tree.origins, alternatives: both.alternatives }
+  after = Drawing { both, origins: revised.tree.origins, alternatives: revised.alternatives, found }
+  extra = after.cost() - before.cost()
+  change = if extra == 0 { "the same as the new tree" } else { "{extra} more than the new tree" }
+  paragraphs: List<Text> = [
+    "\nEvidence tree: costs {after.cost()}, which is {change}\n{after.table()}",
+    if after.table().contains("*") { legend } else { "" },
+    after.cautions(),
+    after.changes(),
+  ]
+
+  paragraphs.filter(paragraph => not paragraph.is_empty()).join("\n")
+}
+
+test "the evidence tree is what a plain model draws" {
+  for seed in 0..2000 {
+    with OldModule = RandomModule { seed: u64(seed) } {
+      words = random_spellings(u64(seed), seed % 13)
+      rows = random_findings(u64(seed), words)
+      if not Evidence.of(rows).untraceable(words).is_empty() { continue }
+      revised = revision.revise(comparison.compare(words), Evidence.of(rows))
+      expect render_revision(revised) == expected_revision(revised, rows)
     }
   }
 }
