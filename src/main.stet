@@ -1,50 +1,127 @@
-// slang-trees [FILE]
+// slang-trees [--evidence FILE] [FILE]
 //
 // Reads a list of spellings, and prints the old module's tree of descent and the cheapest one.
+// Given evidence, it also prints the cheapest tree that keeps it.
 import cli
 import glue
 import io
 import system
-import ./comparison
+import ./comparison { Comparison }
+import ./evidence { Evidence }
+import ./findings { Finding }
+import ./old_module { OldModule }
 import ./report
+import ./revision
 import ./spellings { Spelling }
+import ./trees { Tree }
 
 // Finds the cheapest tree of descent among a slang word's spellings.
 data Options {
   // CSV with the columns spelling, earliest and latest (default: standard input)
   file: cli.FileOrDash?,
+  // CSV with the columns spelling, finding and parent, for a third tree to keep
+  evidence: cli.File?,
 }
 
-Options is cli.Cli { file as "FILE" }
+Options is cli.Cli { file as "FILE", evidence as "--evidence FILE" }
 
 data Failure { exit_code: u8, message: Text }
 
-fn read_spellings(file: cli.FileOrDash?) -> List<Spelling> {
-  path = if file is some(named) { named.path() } else { none }
+// Reads standard input if there's no path.
+fn read_source(path: Path?) -> Text {
   bytes = io.reader_or_stdin(path).read_all() catch e {
     fail Failure { exit_code: 2, message: "{e}" }
   }
 
-  source = bytes.utf8() else fail Failure { exit_code: 1, message: "the input isn't UTF-8" }
+  bytes.into_text() else fail Failure { exit_code: 1, message: "the input isn't UTF-8" }
+}
+
+fn read_spellings(file: cli.FileOrDash?) -> List<Spelling> {
+  source = read_source(if file is some(named) { named.path() } else { none })
   spellings.parse(source) catch e { fail Failure { exit_code: 1, message: "{e}" } }
 }
 
+fn read_findings(file: cli.File, words: [Spelling]) -> List<Finding> {
+  source = read_source(file.path()) catch e {
+    fail Failure { ..e, message: "in the evidence: {e.message}" }
+  }
+
+  findings.parse(source, words) catch e {
+    fail Failure { exit_code: 1, message: "in the evidence: {e}" }
+  }
+}
+
+fn accept_evidence(rows: [Finding], words: [Spelling]) -> Evidence {
+  claim if succeeds { result == Evidence.of(rows) and result.can_trace_all(words) }
+
+  // Good rows are refused only when no tree keeps them.
+  claim every tree: Tree {
+    if comparison.fits(tree, words) and Evidence.of(rows).is_kept_by(tree) { succeeds }
+  }
+
+  accepted = Evidence.of(rows)
+  lost = accepted.untraceable(words)
+  if lost.is_empty() { return accepted }
+
+  names = lost.map(position => "\"{words[position].text}\"").join(", ")
+  message = "no tree keeps the evidence: {names} can't be traced back to a fresh coinage"
+  fail Failure { exit_code: 1, message }
+}
+
+// This is the report on the evidence tree, for the rows that were read from the file.
+spec fn is_evidence_report(text: Str, file: cli.File, both: Comparison) -> Bool {
+  any read_findings(named, words) returned rows {
+    named == file
+      and words == both.spellings
+      and any accept_evidence(offered, _) returned accepted {
+        offered == rows and any revision.revise(base, kept) returned revised {
+          base == both and kept == accepted and any report.render_revision(drawn) returned drawing {
+            drawn == revised and drawing == text
+          }
+        }
+      }
+  }
+}
+
 fn run(options: Options) {
-  // All that's printed is the report on the comparison of the spellings that were read.
+  // All that's printed is the report on the comparison of the spellings that were read, which is
+  // the same with evidence as without, and then the report on any evidence.
   claim if succeeds {
     any read_spellings(file) returned words {
       file == options.file and any comparison.compare(compared) returned both {
         compared == words and any report.render(drawn) returned text {
-          drawn == both and io.printed() == text.bytes
+          drawn == both
+            and if options.evidence is some(named) {
+              any more: Text {
+                is_evidence_report(more, named, both) and io.printed() == text.bytes + more.bytes
+              }
+            } else {
+              io.printed() == text.bytes
+            }
         }
       }
     }
   }
 
+  // Evidence asks nothing more of the old module.
+  claim never uses OldModule except [comparison.compare]
+  claim comparison.compare.calls.size <= 1
+
   // Nothing is printed unless there are two trees that keep the rules.
   claim comparison.compare returned _ or io.printed() == "".bytes
 
+  // Nor is anything printed if the evidence is refused.
+  claim if options.evidence is not none { accept_evidence returned _ or io.printed() == "".bytes }
+
   words = read_spellings(options.file)
+
+  // Pricing is slow, so any refusal of the evidence comes first.
+  accepted: Evidence? = if options.evidence is some(file) {
+    accept_evidence(read_findings(file, words), words)
+  } else {
+    none
+  }
+
   both = comparison.compare(words) catch e {
     reason = match e {
       glue.LibraryError(raised) => raised.message
@@ -54,7 +131,10 @@ fn run(options: Options) {
     fail Failure { exit_code: 4, message: "the old module failed: {reason}" }
   }
 
-  io.with_stdout(print => print(report.render(both))) catch e {
+  var text = report.render(both)
+  if accepted is some(kept) { text += report.render_revision(revision.revise(both, kept)) }
+
+  io.with_stdout(print => print(text)) catch e {
     fail Failure { exit_code: 3, message: "the output is incomplete: {e}" }
   }
 }
