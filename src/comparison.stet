@@ -15,6 +15,8 @@ pub type Comparison {
   pub readonly alternatives: List<List<Origin>>,  // To each spelling's link in the new tree.
 }
   claim fits(@old_tree, @spellings) and fits(@new_tree, @spellings)
+  claim @priced.is_within_limits() and @priced.rows.size == @spellings.size
+  claim every child, row in @priced.rows { offers_possible_parents(@spellings, child, row) }
   claim @priced.cost(@new_tree) <= @priced.cost(@old_tree)
   claim every rival: Tree {
     if fits(rival, @spellings) {
@@ -108,6 +110,7 @@ fn improve_on(take old_tree: Tree, spellings: [Spelling], take priced: Prices) -
   claim never panics
   claim terminates
 
+  prove every child in 0..spellings.size { priced.offer(child, :coinage) is not none }
   new_tree = cheapest_tree(priced, preferred: old_tree.origins)
   alternatives = other_origins(cheapest_origins(priced), new_tree)
   prove every rival: Tree { priced.allows(rival) == fits(rival, spellings) }

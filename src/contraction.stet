@@ -216,12 +216,30 @@ fn cheapest_entry(slack: Prices, members: [Bool]) -> (Link, Price) {
 
   var best: (Link, Price)? = none
   for child, row in slack.rows {
+    invariant if best is some((entry, toll)) {
+      entry.child < slack.rows.size
+        and members[entry.child]
+        and is_outside(members, entry.origin)
+        and slack.offer(entry.child, entry.origin) == toll
+    }
+
+    invariant every done in 0..child {
+      if members[done] {
+        if best is some((_, toll)) {
+          can_pay(slack.rows[done], members, toll)
+        } else {
+          is_cut_off(slack.rows[done], members)
+        }
+      }
+    }
+
     if not members[child] { continue }
     (origin, price) = cheapest_outside(row, members) else continue
     if best is some((_, toll)) and toll <= price { continue }
     best = (Link { child, origin }, price)
   }
 
+  prove slack.has_way_into(Subset { flags: members })
   best else panic("each group has a way in")
 }
 
@@ -230,15 +248,21 @@ fn cheapest_outside(row: Row, members: [Bool]) -> (Origin, Price)? {
   claim if result is some((origin, price)) {
     is_outside(members, origin) and row.price(origin) == price and can_pay(row, members, price)
   } else {
-    every origin: Origin {
-      if is_outside(members, origin) { row.price(origin) is none }
-    }
+    is_cut_off(row, members)
   }
 
   claim never panics
 
   var origin = Origin.coinage, lowest = row.coinage
   for parent, offer in row.parents {
+    invariant is_outside(members, origin) and row.price(origin) == lowest
+    invariant if row.coinage is some(price) { lowest is some(best) and best <= price }
+    invariant every done in 0..parent {
+      if not members[done] and row.parents[done] is some(price) {
+        lowest is some(best) and best <= price
+      }
+    }
+
     if members[parent] { continue }
     price = offer else continue
     if lowest is some(best) and best <= price { continue }

@@ -1,9 +1,12 @@
 // Which links the findings leave open, and whether those are enough for a tree.
+part proofs/evidence
+
+import ./comparison { fits }
 import ./findings { Finding }
 import ./prices
-import ./reach { Links, reached }
+import ./reach { Links, is_closed, is_forced, is_valid, leads, reached }
 import ./spellings { Spelling }
-import ./trees { Origin, Tree }
+import ./trees { Origin, Subset, Tree }
 
 pub type Evidence {
   pub readonly findings: Set<Finding>,
@@ -18,7 +21,12 @@ pub fn Evidence.of(findings: [Finding]) -> Evidence {
   claim every finding: Finding { result.findings.has(finding) == findings.has(finding) }
 
   var sourced = Set<Size>()
-  for finding in findings {
+  for at, finding in findings {
+    invariant every child: Size {
+      sourced.has(child)
+        == any done in findings[..at] { done.is_attested and done.spelling == child }
+    }
+
     if finding.is_attested { sourced.add(finding.spelling) }
   }
 
@@ -74,8 +82,11 @@ pub spec fn Evidence.traces(self, spellings: [Spelling], child: Int, steps: Int)
     })
 }
 
+// Any number, where `any steps: Int` would stop at 64 bits.
+pub spec data Steps { count: Int }
+
 pub spec fn Evidence.can_trace(self, spellings: [Spelling], child: Int) -> Bool {
-  any steps: Int { @traces(spellings, child, steps) }
+  any steps: Steps { @traces(spellings, child, steps.count) }
 }
 
 pub spec fn Evidence.can_trace_all(self, spellings: [Spelling]) -> Bool {
@@ -93,19 +104,32 @@ pub fn Evidence.untraceable(self, spellings: [Spelling]) -> List<Size> {
 
   all = List.filled_by(spellings.size, child => Size(child))
   coinages = all.filter(child => @allows(child, :coinage))
-  is_traced = reached(@open_links(spellings), coinages, List.filled(spellings.size, true))
+  (links, is_open) = (@open_links(spellings), List.filled(spellings.size, true))
+  is_traced = reached(links, coinages, is_open)
+  proof reached_is_traceable(self, spellings, links, coinages, is_open, is_traced)
   all.filter(child => not is_traced[child])
 }
 
 // For each spelling, those that may be its children.
 fn Evidence.open_links(self, spellings: [Spelling]) -> Links {
-  List.filled_by(spellings.size, parent => {
-    var children = List<u32>()
-    for child, word in spellings {
-      is_in_time = spellings[parent].first_seen.earliest <= word.first_seen.latest
-      if is_in_time and @allows(child, :parent(parent)) { children.push(u32(child)) }
-    }
+  proved require spellings.size <= prices.max_spellings
+  claim is_valid(result) and @has_links(spellings, result)
 
-    children
-  })
+  List.filled_by(spellings.size, parent => @open_children(spellings, parent))
+}
+
+fn Evidence.open_children(self, spellings: [Spelling], parent: Size) -> List<u32> {
+  proved require parent < spellings.size <= prices.max_spellings
+  claim every child in result { @leaves_open(spellings, child, :parent(parent)) }
+  claim every child in 0..spellings.size {
+    if @leaves_open(spellings, child, :parent(parent)) { result.has(u32(child)) }
+  }
+
+  var children = List<u32>()
+  for child, word in spellings {
+    is_in_time = spellings[parent].first_seen.earliest <= word.first_seen.latest
+    if is_in_time and @allows(child, :parent(parent)) { children.push(u32(child)) }
+  }
+
+  children
 }

@@ -61,6 +61,16 @@ fn accept_evidence(rows: [Finding], words: [Spelling]) -> Evidence {
 
   accepted = Evidence.of(rows)
   lost = accepted.untraceable(words)
+  prove every tree: Tree {
+    every child in 0..words.size {
+      if comparison.fits(tree, words) and accepted.is_kept_by(tree) {
+        accepted.can_trace(words, child)
+      }
+    }
+  } by {
+    evidence.tree_traces(accepted, words, tree, child)
+  }
+
   if lost.is_empty() { return accepted }
 
   names = lost.map(position => "\"{words[position].text}\"").join(", ")

@@ -1,10 +1,12 @@
 // The evidence tree, beside the comparison that it revises.
+part proofs/revision
+
 import ./cheapest { cheapest_tree }
 import ./comparison { Comparison, fits, other_origins }
-import ./evidence { Evidence }
+import ./evidence { Evidence, Steps }
 import ./prices { Prices, Row }
 import ./ties { cheapest_origins }
-import ./trees { Origin, Tree }
+import ./trees { Origin, Subset, Tree }
 
 pub type Revision {
   pub readonly both: Comparison,
@@ -50,6 +52,14 @@ pub fn revise(take both: Comparison, take evidence: Evidence) -> Revision {
   claim terminates
 
   open = restricted(both.priced, evidence)
+  proof restriction_is_rooted(both, open, evidence)
+  prove every rival: Tree {
+    open.allows(rival) == is_candidate(rival, both, evidence)
+      and if open.allows(rival) { open.cost(rival) == both.priced.cost(rival) }
+  } by {
+    candidates_are_allowed(both, open, evidence, rival)
+  }
+
   tree = cheapest_tree(open, preferred: both.new_tree.origins)
   alternatives = other_origins(cheapest_origins(open), tree)
   Revision { both, evidence, tree, alternatives }
@@ -57,6 +67,10 @@ pub fn revise(take both: Comparison, take evidence: Evidence) -> Revision {
 
 // The same prices, for just the links that the evidence allows.
 fn restricted(priced: Prices, evidence: Evidence) -> Prices {
+  proved require priced.is_within_limits()
+  claim result.is_within_limits() and is_restricted(priced, result, evidence)
+  claim never panics
+
   Prices {
     rows: List.filled_by(priced.rows.size, child => {
       restricted_row(priced.rows[child], child, evidence)
@@ -65,6 +79,10 @@ fn restricted(priced: Prices, evidence: Evidence) -> Prices {
 }
 
 fn restricted_row(row: Row, child: Size, evidence: Evidence) -> Row {
+  proved require row.is_within_limits()
+  claim result.is_within_limits() and is_restricted_row(row, result, child, evidence)
+  claim never panics
+
   Row {
     coinage: if evidence.allows(child, :coinage) { row.coinage } else { none },
     parents: List.filled_by(row.parents.size, parent => {

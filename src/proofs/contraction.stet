@@ -21,6 +21,13 @@ spec fn can_pay(row: Row, members: [Bool], toll: Int) -> Bool {
   }
 }
 
+// No link from outside the group has a price.
+spec fn is_cut_off(row: Row, members: [Bool]) -> Bool {
+  row.coinage is none and every parent, offer in row.parents {
+    if members.get(parent) != true { offer is none }
+  }
+}
+
 // The links from outside the group have become cheaper by `toll`, and nothing else has changed.
 spec fn is_discounted(before: Row, after: Row, members: [Bool], toll: Int) -> Bool {
   every origin: Origin {
