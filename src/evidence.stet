@@ -19,6 +19,8 @@ pub type Evidence {
 
 pub fn Evidence.of(findings: [Finding]) -> Evidence {
   claim every finding: Finding { result.findings.has(finding) == findings.has(finding) }
+  claim never panics
+  claim terminates
 
   var sourced = Set<Size>()
   for at, finding in findings {
@@ -101,6 +103,8 @@ pub fn Evidence.untraceable(self, spellings: [Spelling]) -> List<Size> {
   }
 
   claim every at in 1..result.size { result[at - 1] < result[at] }
+  claim never panics
+  claim terminates
 
   all = List.filled_by(spellings.size, child => Size(child))
   coinages = all.filter(child => @allows(child, :coinage))

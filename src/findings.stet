@@ -25,6 +25,8 @@ pub BadRow is Shown {
 
 // Reads CSV that has the columns spelling, finding and parent, and ignores any others.
 pub fn parse(source: Str, spellings: [Spelling]) -> List<Finding> {
+  claim never panics
+
   var positions = Map<Text, Size>(), findings = List<Finding>()
   for position, spelling in spellings { positions[spelling.text] = position }
 

@@ -20,6 +20,13 @@ pub type Revision {
       @both.priced.cost(@tree) <= @both.priced.cost(rival)
     }
   }
+  // Whatever else the rows say, the researcher never sees a link that one of them called
+  // impossible.
+  claim every finding in @evidence.findings {
+    if not finding.is_attested { @tree.origins.get(finding.spelling) != finding.origin }
+  }
+  // Evidence never makes a tree cheaper, which the report would have no words for.
+  claim @both.priced.cost(@tree) >= @both.priced.cost(@both.new_tree)
   // Of the cheapest candidates, none keeps more of the new tree's links.
   claim every rival: Tree {
     if is_candidate(rival, @both, @evidence)
