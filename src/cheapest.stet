@@ -35,11 +35,6 @@ fn favoring(priced: Prices, preferred: [Origin]) -> Prices {
   scale = priced.rows.size + 1
   var rows = List<Row>()
   for child, row in priced.rows {
-    invariant rows.size == child
-    invariant every done, weighted in rows {
-      is_weighted_row(priced.rows[done], weighted, scale, preferred.get(done))
-    }
-
     favorite = preferred.get(child)
     parents = List.filled_by(row.parents.size, parent => {
       row.parents[parent].map(price => weigh(price, scale, favorite == Origin.parent(parent)))

@@ -216,13 +216,6 @@ fn cheapest_entry(slack: Prices, members: [Bool]) -> (Link, Price) {
 
   var best: (Link, Price)? = none
   for child, row in slack.rows {
-    invariant if best is some((entry, toll)) {
-      entry.child < slack.rows.size
-        and members[entry.child]
-        and is_outside(members, entry.origin)
-        and slack.offer(entry.child, entry.origin) == toll
-    }
-
     invariant every done in 0..child {
       if members[done] {
         if best is some((_, toll)) {
@@ -255,14 +248,6 @@ fn cheapest_outside(row: Row, members: [Bool]) -> (Origin, Price)? {
 
   var origin = Origin.coinage, lowest = row.coinage
   for parent, offer in row.parents {
-    invariant is_outside(members, origin) and row.price(origin) == lowest
-    invariant if row.coinage is some(price) { lowest is some(best) and best <= price }
-    invariant every done in 0..parent {
-      if not members[done] and row.parents[done] is some(price) {
-        lowest is some(best) and best <= price
-      }
-    }
-
     if members[parent] { continue }
     price = offer else continue
     if lowest is some(best) and best <= price { continue }

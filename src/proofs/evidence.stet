@@ -121,6 +121,7 @@ proof fn reached_is_traceable(
       if set.has(parent) and leads(links, parent, child) { set.has(child) }
     }
   } by {
+    // The child is traced by way of its parent.
     child_can_be_traced(evidence, spellings, child, :parent(parent))
   }
 

@@ -34,6 +34,7 @@ proof fn traced_set_has_way_in(
   decreases steps
 
   if set.has(member) and evidence.leaves_open(both.spellings, member, :coinage) {
+    // A coinage is a way into any set.
     prove open.offer(member, :coinage) is not none
   } else if set.has(member) and steps > 0 {
     prove every parent: Size {
