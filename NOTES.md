@@ -39,6 +39,7 @@ None.
   command names the link and prints no tree.
 - The evidence is read by the list's rules for columns, cells and spellings. So a parent that has
   nothing but invisible characters is blank, and a file with no rows still needs its header.
-- The evidence is always a named file. Only the list can be `-`, for standard input.
+- The evidence is always a named file. Only the list can be `-`, for standard input. If
+  `--evidence` is given twice, only the last file is read.
 - A mistake in the list is reported before one in the evidence. Both are reported before the old
   module is asked anything, and so is evidence that no tree keeps.

@@ -2,7 +2,8 @@
 
 Finds the cheapest tree of descent among a slang word's spellings, whose dates are uncertain. An old
 Python module prices each change, and attaches each spelling to its nearest predecessor. This command
-keeps those prices, finds a minimum spanning arborescence, and prints both trees.
+keeps those prices, finds a minimum spanning arborescence, and prints both trees. Given the
+researcher's evidence, it adds a third: the cheapest tree that keeps it.
 
 The old module wasn't supplied, so **legacy/slang_tree.py is a stand-in with invented prices.** To
 use the real one, name it in requirements.txt, call it from src/old_module.py, and build again.
@@ -50,11 +51,50 @@ The input is a CSV file, or standard input, with the columns `spelling`, `earlie
 date is a year, a month or a day: `2009`, `2009-03` or `2009-03-14`. Python prices every possible
 link, so 300 spellings take a few seconds, and 1,500 about two minutes.
 
-The exit code is 1 for a mistake in the input, 2 for a wrong option or a file that can't be read, 3
-if output was lost, and 4 if the old module raised an exception, called `sys.exit`, gave a price that
-isn't a whole number from 0 to 2^32 - 1, or gave a tree that breaks a rule. That includes a failure to
-import it. If it kills Python itself, as `os._exit` does, the code is 2 during the import and 101
-afterward. A closed pipe, as after `| head`, ends the command quietly with 141.
+The exit code is 1 for a mistake in the list or the evidence, or for evidence that no tree keeps, 2
+for a wrong option or a file that can't be read, 3 if output was lost, and 4 if the old module
+raised an exception, called `sys.exit`, gave a price that isn't a whole number from 0 to 2^32 - 1,
+or gave a tree that breaks a rule. That includes a failure to import it. If it kills Python itself,
+as `os._exit` does, the code is 2 during the import and 101 afterward. A closed pipe, as after `|
+head`, ends the command quietly with 141.
+
+## Evidence
+
+    tmp/main --evidence examples/please-evidence.csv examples/please.csv
+
+The evidence is a CSV file with the columns `spelling`, `finding` and `parent`. Its rows may repeat,
+and come in any order.
+
+| Finding | Parent | Meaning |
+|-|-|-|
+| `from` | a spelling that isn't definitely later | This link is attested. |
+| `coined` | blank | A fresh coinage is attested. |
+| `not from` | a spelling | This isn't the direct parent, even if another row says so. |
+| `not coined` | blank | It isn't a fresh coinage, even if another row says so. |
+
+A spelling that has attested origins gets one of them. The first two trees are printed as usual, and
+then the third, with any marks and cautions of its own, and how it differs from the new tree:
+
+```text
+Evidence tree: costs 39, which is 2 more than the new tree
+please            1985 to 1990     10  fresh coinage
+├─ pls            1992 to 1998      6
+│  └─ plz         1994 to 1999      2
+│     ├─ plzzz    2000 to 2004      4
+│     ├─ plzz     2002-06 to 2006   2
+│     ├─ PLZ      2003              3
+│     └─ plx      2004 to 2005      5  (attested)
+│        └─ plox  2006 to 2009      4
+└─ pleease        1999 to 2005      1
+   └─ pleeeease   1996 to 2002      2
+
+Changed: "plzzz" is from "plz", not from "plzz".
+Changed: "plx" is from "plz", not from "pls".
+```
+
+The first bad row is refused with its line. If the rows are good but no tree keeps them all, the
+command names the spellings that can't be traced back to a fresh coinage. Evidence needs no more
+prices, so it adds little time.
 
 ## What's proved, checked and tested
 
@@ -70,28 +110,46 @@ are in src/comparison.stet and src/trees.stet, and the reasoning is in src/proof
 - The alternatives that are found for a link are exactly the other origins that its spelling has in
   equally cheap trees.
 
+**Proved of the evidence tree,** for the rows as they were read. The claims are in src/revision.stet,
+src/evidence.stet and src/main.stet.
+
+- It keeps the first two rules and all of the evidence, and no tree that does is cheaper, at the same
+  prices. Of those that cost the same, none keeps more of the new tree's links.
+- The alternatives that are found for a link are exactly the other origins that its spelling has in
+  equally cheap trees that keep the evidence.
+- Good rows are refused only when no tree keeps them. The spellings that are found to be untraceable
+  are exactly those that no allowed links trace back to a fresh coinage, in the list's order.
+- The old tree and the new one are found and drawn from the list alone, and the old module is only
+  asked for that one comparison.
+
 **Also proved:**
 
 - A comparison only fails if the old module does, or gives a bad price, or a tree that breaks one of
   the first two rules.
-- Once the old module has answered, the search for the new tree and its alternatives ends, and never
-  panics. That supposes enough memory and fewer than 2^31 spellings, and doesn't say how long it takes.
+- Once the old module has answered, the searches for the new tree, the evidence tree and their
+  alternatives end, and never panic. That supposes enough memory and fewer than 2^31 spellings, and
+  doesn't say how long they take.
 - The search behind the cautions finds an ancestor that's definitely later if, and only if, a
   spelling has one.
-- Reading the CSV never panics, and never gives two spellings that have the same characters.
-- When it succeeds, `run` in src/main.stet has printed just the report on the spellings that it read.
-  If reading or comparing them fails, it has printed nothing.
+- Reading either CSV never panics, and the list never gives two spellings that have the same
+  characters.
+- When it succeeds, `run` in src/main.stet has printed just the report on the spellings that it read,
+  and then the one on any evidence. If reading or comparing them fails, or the evidence is refused,
+  it has printed nothing.
 
 **Checked on every run:** what the old module answers. Each price has to be a whole number in range,
 and its tree has to keep the first two rules.
 
 **Only tested:**
 
-- Drawing the report: the branches, the order of siblings, the prices and totals, the marks and the
-  cautions. The whole text is compared with a plain model's, on 1,000 random families.
+- Drawing the report: the branches, the order of siblings, the prices and totals, the marks, the
+  cautions, `(attested)` and the changes. The whole text is compared with a plain model's, on 1,000
+  random families, and on 2,000 with random evidence wherever some tree keeps it.
 - That no alternative is listed twice, their order, and that a caution names the nearest ancestor
   that's definitely later.
 - That a good CSV file is accepted, and that all of its spellings and dates are read correctly, on
   2,000 random lists in random layouts. The proofs take them as they were read.
+- That the evidence's rows are read correctly, that the first bad one is refused, and what each
+  refusal says, on examples.
 - src/old_module.py, which passes questions to the old module and checks its prices.
   test/bad_module.py runs the built program on modules that misbehave.

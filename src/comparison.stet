@@ -1,4 +1,4 @@
-// The old tree and the new one. All that's printed comes from a Comparison, so the rules are on it.
+// The old tree and the new one. They're drawn from a Comparison, so the rules are on it.
 import ./cheapest { cheapest_tree }
 import ./old_module { OldModule }
 import ./prices { Prices }
