@@ -1,7 +1,11 @@
 # Notes
 
 ## Open questions
-None.
+- With `--as-of`, what should happen to a spelling that stays when all of its attested origins are
+  left out? An example is `plzzz,from,plzz` with examples/please.csv, as of 2001. Any origin that it
+  could be drawn with contradicts the evidence, so by rule 7 the command says that no tree keeps the
+  evidence, and names it. The same files then give no trees at that date. Ignoring the row would
+  give them, but with a link that the researcher's sources deny.
 
 ## Rules that must always hold
 1. Each spelling has exactly one parent, or is marked as a fresh coinage.
@@ -14,6 +18,11 @@ None.
 7. The evidence tree keeps rules 1 to 3 and all of the evidence, and no tree that does is cheaper.
 8. Good rows of evidence are refused only when no such tree exists.
 9. Evidence never changes the old tree or the new one, and asks nothing more of the old module.
+10. With `--as-of`, the trees show exactly the spellings whose ranges begin by the end of that date.
+    The rules above are about trees of those spellings.
+11. The old tree and the new one are then just what the list would give with the other rows deleted,
+    and the old module is asked nothing about a spelling that's left out.
+12. Whatever the date, every row of both files is checked against the whole list.
 
 ## Other rules
 - The old module is the stand-in, legacy/slang_tree.py. It prices a fresh coinage too, and every tree
@@ -39,7 +48,8 @@ None.
   command names the link and prints no tree.
 - The evidence is read by the list's rules for columns, cells and spellings. So a parent that has
   nothing but invisible characters is blank, and a file with no rows still needs its header.
-- The evidence is always a named file. Only the list can be `-`, for standard input. If
-  `--evidence` is given twice, only the last file is read.
+- The evidence is always a named file. Only the list can be `-`, for standard input.
+- `--evidence` or `--as-of` given twice is a wrong option, even with the same value both times.
+- The date of `--as-of` isn't a cell, so spaces around it make it a wrong option.
 - A mistake in the list is reported before one in the evidence. Both are reported before the old
   module is asked anything, and so is evidence that no tree keeps.
