@@ -150,7 +150,7 @@ fn run(options: Options) {
 }
 
 fn main() -> u8 {
-  options = cli.read<Options>("slang-trees") catch e { return cli.report(e) }
+  options = cli.read<Options>("slang-trees", reject_repeats: true) catch e { return cli.report(e) }
   run(options) catch failure {
     return io.report(failure.exit_code, "slang-trees: {system.unquoted_line(failure.message)}")
   }

@@ -313,3 +313,16 @@ test "evidence is refused before anything is priced" with scenarios, OldModule =
     expect run_with_evidence(words, "so,coined,") == refusal(4, "the old module failed: no price")
   })
 }
+
+fn wrong_option(message: Str) -> CommandResult { refusal(2, "{message} (see --help)") }
+
+test "a second evidence file is refused" with scenarios {
+  with_tool(() => {
+    write_file("list.csv", please)
+    write_file("a.csv", "{evidence_header}plx,from,plz\n")
+    write_file("b.csv", "{evidence_header}plox,coined,\n")
+    expected = wrong_option("--evidence was given twice")
+    expect run_command("--evidence a.csv --evidence b.csv list.csv") == expected
+    expect run_command("--evidence=a.csv list.csv --evidence a.csv") == expected
+  })
+}
