@@ -28,7 +28,7 @@ pub BadRow is Shown {
 }
 
 // Reads a year, a month or a day as the days that it covers.
-fn parse_period(text: Str) -> Period? {
+pub fn parse_period(text: Str) -> Period? {
   if text.starts_with("0000") { return none }  // Python's dates have no year 0.
   if Date.parse(text) is some(day) { return Period { earliest: day, latest: day } }
   if YearMonth.parse(text) is some(month) {
