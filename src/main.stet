@@ -1,4 +1,4 @@
-// slang-trees [--evidence FILE] [FILE]
+// slang-trees [--evidence FILE] [--as-of DATE] [FILE]
 //
 // Reads a list of spellings, and prints the old module's tree of descent and the cheapest one.
 // Given evidence, it also prints the cheapest tree that keeps it.
@@ -7,6 +7,7 @@ import glue
 import io
 import system
 import ./comparison { Comparison }
+import ./cutoff { Cutoff }
 import ./evidence { Evidence }
 import ./findings { Finding }
 import ./old_module { OldModule }
@@ -21,9 +22,13 @@ data Options {
   file: cli.FileOrDash?,
   // CSV with the columns spelling, finding and parent, for a third tree to keep
   evidence: cli.File?,
+  // leave out the spellings whose ranges begin after this year, month or day
+  as_of: Cutoff?,
 }
 
-Options is cli.Cli { file as "FILE", evidence as "--evidence FILE" }
+Options is cli.Cli {
+  file as "FILE", evidence as "--evidence FILE", as_of as "--as-of DATE"
+}
 
 data Failure { exit_code: u8, message: Text }
 
@@ -123,16 +128,18 @@ fn run(options: Options) {
   // Nor is anything printed if the evidence is refused.
   claim if options.evidence is not none { accept_evidence returned _ or io.printed() == "".bytes }
 
-  words = read_spellings(options.file)
+  cutoff.Split { staying, left_out } = cutoff.split(read_spellings(options.file), options.as_of)
 
   // Pricing is slow, so any refusal of the evidence comes first.
   accepted: Evidence? = if options.evidence is some(file) {
-    accept_evidence(read_findings(file, words), words)
+    // The rows are checked against the whole list. Those that stay come first, so that they're
+    // numbered as in the trees. A parent that's left out is then an origin that no tree can have.
+    accept_evidence(read_findings(file, staying + left_out), staying)
   } else {
     none
   }
 
-  both = comparison.compare(words) catch e {
+  both = comparison.compare(staying) catch e {
     reason = match e {
       glue.LibraryError(raised) => raised.message
       comparison.OldTreeError(wrong) => wrong.message

@@ -326,3 +326,165 @@ test "a second evidence file is refused" with scenarios {
     expect run_command("--evidence=a.csv list.csv --evidence a.csv") == expected
   })
 }
+
+const longer_please = """
+  spelling,earliest,latest
+  plox,2006,2009
+  please,1985,1990
+  pls,1992,1998
+  plz,1994,1999
+  plzzz,2000,2004
+  plzz,2002-06,2006
+  plx,2004,2005
+
+  """
+
+const trees_of_2001 = """
+  Old tree, attached in date order: costs 22
+  please          1985 to 1990  10  fresh coinage
+  └─ pls          1992 to 1998   6
+     └─ plz       1994 to 1999   2
+        └─ plzzz  2000 to 2004   4
+
+  New tree, the cheapest: costs 22, which is the same
+  please          1985 to 1990  10  fresh coinage
+  └─ pls          1992 to 1998   6
+     └─ plz       1994 to 1999   2
+        └─ plzzz  2000 to 2004   4
+
+  """
+
+const empty_trees = """
+  Old tree, attached in date order: costs 0
+
+  New tree, the cheapest: costs 0, which is the same
+
+  """
+
+fn run_as_of(date: Str, list: Str = longer_please, rows: Str? = none) -> CommandResult {
+  write_file("list.csv", list)
+  found = rows else return run_command("--as-of {date} list.csv")
+  write_file("evidence.csv", "{evidence_header}{found}")
+  run_command("--as-of {date} --evidence evidence.csv list.csv")
+}
+
+test "the trees are worked out afresh without the spellings that begin later" with scenarios {
+  with_tool(() => {
+    expect run_as_of("2001") == CommandResult { stdout: trees_of_2001 }
+  })
+}
+
+test "a month includes its last day, and not the next" with scenarios {
+  stdout = """
+    Old tree, attached in date order: costs 9
+    yeet      2014-01 to 2014-02     8  fresh coinage
+    └─ yeeet  2014-02-28 to 2014-06  1
+
+    New tree, the cheapest: costs 9, which is the same
+    yeet      2014-01 to 2014-02     8  fresh coinage
+    └─ yeeet  2014-02-28 to 2014-06  1
+
+    """
+
+  with_tool(() => {
+    list = "{header}yeeeet,2014-03-01,2015\nyeet,2014-01,2014-02\nyeeet,2014-02-28,2014-06\n"
+    expect run_command("--as-of 2014-02", input: list) == CommandResult { stdout }
+  })
+}
+
+test "a date before every spelling gives what an empty list does" with scenarios {
+  with_tool(() => {
+    expect run_as_of("1984-12-31") == CommandResult { stdout: empty_trees }
+    expect run_as_of("1984-12-31", rows: "plx,from,plz") == run_with_evidence(header, "")
+  })
+}
+
+test "a bad date, or a second one, is a wrong option" with scenarios {
+  with_tool(() => {
+    expect run_as_of("2003-02-29")
+      == wrong_option("--as-of has to be a date such as 2009, 2009-03 or 2009-03-14")
+    expect run_command("--as-of 2001 --as-of 2001 words.csv")
+      == wrong_option("--as-of was given twice")
+  })
+}
+
+test "a bad row is refused even if its spelling is left out" with scenarios {
+  with_tool(() => {
+    expect run_as_of("2001", "{longer_please}plzkthx,2010,2008\n")
+      == refusal(1, "line 9: earliest is after latest")
+    expect run_as_of("2001", "{longer_please}pls,2010,2011\n")
+      == refusal(1, "line 9: the spelling is already on an earlier line")
+    expect run_as_of("2001", rows: "plz,from,pls\nplox,from,pliz\n")
+      == refusal(1, "in the evidence: line 3: the parent isn't in the list")
+    for rows in ["pls,from,plox", "plx,from,plox"] {
+      expect run_as_of("2001", rows: rows)
+        == refusal(1, "in the evidence: line 2: the parent is definitely later than the spelling")
+    }
+  })
+}
+
+test "evidence may name spellings that are left out" with scenarios {
+  stdout = """
+    Old tree, attached in date order: costs 29
+    please          1985 to 1990     10  fresh coinage
+    └─ pls          1992 to 1998      6
+       ├─ plz       1994 to 1999      2
+       │  ├─ plzzz  2000 to 2004      4
+       │  └─ plzz   2002-06 to 2006   2
+       └─ plx       2004 to 2005      5
+
+    New tree, the cheapest: costs 27, which is 2 less
+    please             1985 to 1990     10  fresh coinage
+    └─ pls             1992 to 1998      6
+       ├─ plz          1994 to 1999      2
+       │  └─ plzz      2002-06 to 2006   2
+       │     └─ plzzz  2000 to 2004      2
+       └─ plx          2004 to 2005      5  * or from "plz"
+
+    * An equally cheap tree has this link instead. Others may have to change with it.
+
+    Evidence tree: costs 27, which is the same as the new tree
+    please             1985 to 1990     10  fresh coinage
+    └─ pls             1992 to 1998      6
+       └─ plz          1994 to 1999      2
+          ├─ plzz      2002-06 to 2006   2
+          │  └─ plzzz  2000 to 2004      2
+          └─ plx       2004 to 2005      5  (attested)
+
+    Changed: "plx" is from "plz", not from "pls".
+
+    """
+
+  with_tool(() => {
+    rows = "plox,from,plx\nplx,from,plz\nplzzz,not from,plox\nplox,not coined,\n"
+    expect run_as_of("2005", rows: rows) == CommandResult { stdout }
+  })
+}
+
+test "a spelling whose attested parent is left out needs another attested origin" with scenarios {
+  stdout = """
+    {trees_of_2001}
+    Evidence tree: costs 27, which is 5 more than the new tree
+    please     1985 to 1990  10  fresh coinage
+    └─ pls     1992 to 1998   6
+       └─ plz  1994 to 1999   2
+    plzzz      2000 to 2004   9  fresh coinage (attested)
+
+    Changed: "plzzz" is a fresh coinage, not from "plz".
+
+    """
+
+  with_tool(() => {
+    expect run_as_of("2001", rows: "plzzz,from,plzz\nplzzz,coined,") == CommandResult { stdout }
+    expect run_as_of("2001", rows: "plzzz,from,plzz") == no_tree(`"plzzz"`)
+  })
+}
+
+test "only the spellings that stay are traced, and only through each other" with scenarios {
+  with_tool(() => {
+    cycle = "plx,from,plzz\nplzz,from,plx"
+    expect run_as_of("2001", rows: cycle) == run_as_of("2001", rows: "")
+    expect run_as_of("2005", rows: cycle) == no_tree(`"plzz", "plx"`)
+    expect run_as_of("2001", words, "sooo,not coined,") == no_tree(`"sooo"`)
+  })
+}
