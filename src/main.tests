@@ -1,5 +1,6 @@
 // These tests run the real main on a simulated machine.
 import server/scenarios { CommandResult, run_command, start_command, write_file }
+import ./model { RandomModule, random_findings, random_spellings }
 import ./old_module { OldModule }
 
 const header = "spelling,earliest,latest\n"
@@ -487,4 +488,59 @@ test "only the spellings that stay are traced, and only through each other" with
     expect run_as_of("2005", rows: cycle) == no_tree(`"plzz", "plx"`)
     expect run_as_of("2001", words, "sooo,not coined,") == no_tree(`"sooo"`)
   })
+}
+
+fn list_text(listed: [Spelling]) -> Text {
+  header
+    + listed
+      .map(word => {
+        (earliest, latest) = word.dates.cut_text(" to ")
+        "{word.text},{earliest},{latest else earliest}\n"
+      })
+      .join("")
+}
+
+// The evidence as a researcher would write it for just the `kept` spellings.
+fn trimmed_rows(found: [Finding], listed: [Spelling], kept: [Spelling]) -> Text {
+  usable = found.filter(row => not (row.origin is :parent(parent) and not kept.has(listed[parent])))
+
+  var text = ""
+  for row in found {
+    word = listed[row.spelling]
+    if not kept.has(word) { continue }
+
+    start = if row.is_attested { "{word.text}," } else { "{word.text},not " }
+    has_source = usable.any(other => other.is_attested and other.spelling == row.spelling)
+    if usable.has(row) {
+      text += match row.origin {
+        :coinage => "{start}coined,\n"
+        :parent(parent) => "{start}from,{listed[parent].text}\n"
+      }
+    } else if row.is_attested and not has_source {
+      text += "{start}coined,\n{start}not coined,\n"  // Together these leave it no origin.
+    }
+  }
+
+  text
+}
+
+test "a date gives what trimmed copies of the two files would" with scenarios {
+  var refused = 0
+  for seed in 0..300 {
+    listed = random_spellings(u64(seed), seed % 11)
+    found = random_findings(u64(seed), listed)
+    year = 1999 + seed % 6
+    kept = listed.filter(word => word.first_seen.earliest.year <= year)
+    with OldModule = RandomModule { seed: u64(seed) } {
+      with_tool(() => {
+        expect run_as_of("{year}", list_text(listed)) == run_command("", input: list_text(kept))
+
+        outcome = run_as_of("{year}", list_text(listed), trimmed_rows(found, listed, listed))
+        expect outcome == run_with_evidence(list_text(kept), trimmed_rows(found, listed, kept))
+        if outcome.exit_code != 0 { refused += 1 }
+      })
+    }
+  }
+
+  expect 30 < refused < 150
 }

@@ -99,5 +99,12 @@ def main():
     revised, *_ = longer[len(output) + 1 :].split("\n\n")
     assert check_tree(revised, years, *evidence) > check_tree(new, years)
 
+    staying = {word: (start, end) for word, (start, end) in years.items() if start <= 2000}
+    trimmed = run(staying)
+    dated = run(years, "--as-of", "2000", "--evidence", "evidence.csv")
+    assert dated.startswith(trimmed + "\nEvidence tree: ")
+    revised, *_ = dated[len(trimmed) + 1 :].split("\n\n")
+    check_tree(revised, staying, *evidence)
+
 
 main()
