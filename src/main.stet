@@ -85,35 +85,34 @@ fn accept_evidence(rows: [Finding], words: [Spelling]) -> Evidence {
 
 // This is the report on the evidence tree, for the rows that were read from the file.
 spec fn is_evidence_report(text: Str, file: cli.File, both: Comparison) -> Bool {
-  any read_findings(named, words) returned rows {
-    named == file
-      and words == both.spellings
-      and any accept_evidence(offered, _) returned accepted {
-        offered == rows and any revision.revise(base, kept) returned revised {
-          base == both and kept == accepted and any report.render_revision(drawn) returned drawing {
-            drawn == revised and drawing == text
-          }
+  any read_findings(named, _) returned rows {
+    named == file and any accept_evidence(offered, _) returned accepted {
+      offered == rows and any revision.revise(base, kept) returned revised {
+        base == both and kept == accepted and any report.render_revision(drawn) returned drawing {
+          drawn == revised and drawing == text
         }
       }
+    }
   }
 }
 
 fn run(options: Options) {
-  // All that's printed is the report on the comparison of the spellings that were read, which is
-  // the same with evidence as without, and then the report on any evidence.
+  // All that's printed is the report on the comparison of the spellings that were read and aren't
+  // too late, which is the same with evidence as without, and then the report on any evidence.
   claim if succeeds {
-    any read_spellings(file) returned words {
+    any read_spellings(file) returned listed {
       file == options.file and any comparison.compare(compared) returned both {
-        compared == words and any report.render(drawn) returned text {
-          drawn == both
-            and if options.evidence is some(named) {
-              any more: Text {
-                is_evidence_report(more, named, both) and io.printed() == text.bytes + more.bytes
+        compared == cutoff.trimmed(listed, options.as_of)
+          and any report.render(drawn) returned text {
+            drawn == both
+              and if options.evidence is some(named) {
+                any more: Text {
+                  is_evidence_report(more, named, both) and io.printed() == text.bytes + more.bytes
+                }
+              } else {
+                io.printed() == text.bytes
               }
-            } else {
-              io.printed() == text.bytes
-            }
-        }
+          }
       }
     }
   }
@@ -121,6 +120,26 @@ fn run(options: Options) {
   // Evidence asks nothing more of the old module.
   claim never uses OldModule except [comparison.compare]
   claim comparison.compare.calls.size <= 1
+
+  // So the old module never hears of a spelling that's left out.
+  claim before comparison.compare(words) {
+    every word in words { not cutoff.is_too_late(word, options.as_of) }
+  }
+
+  // The evidence is read against the whole list, with the trees' spellings numbered as in the
+  // trees.
+  claim before read_findings(_, words) {
+    any read_spellings(_) returned listed {
+      is_permutation(words, listed) and words.starts_with(cutoff.trimmed(listed, options.as_of))
+    }
+  }
+
+  claim read_spellings.calls.size <= 1
+
+  // Whether a tree keeps the evidence is only asked of the spellings that stay.
+  claim before accept_evidence(_, words) {
+    any read_spellings(_) returned listed { words == cutoff.trimmed(listed, options.as_of) }
+  }
 
   // Nothing is printed unless there are two trees that keep the rules.
   claim comparison.compare returned _ or io.printed() == "".bytes
