@@ -94,7 +94,32 @@ Changed: "plx" is from "plz", not from "pls".
 
 The first bad row is refused with its line. If the rows are good but no tree keeps them all, the
 command names the spellings that can't be traced back to a fresh coinage. Evidence needs no more
-prices, so it adds little time.
+prices, so it adds little time. Giving `--evidence` twice is a wrong option.
+
+## The family at a date
+
+    tmp/main --as-of 1995 examples/please.csv
+
+```text
+Old tree, attached in date order: costs 18
+please     1985 to 1990  10  fresh coinage
+└─ pls     1992 to 1998   6
+   └─ plz  1994 to 1999   2
+
+New tree, the cheapest: costs 18, which is the same
+please     1985 to 1990  10  fresh coinage
+└─ pls     1992 to 1998   6
+   └─ plz  1994 to 1999   2
+```
+
+The date is a year, a month or a day, and stands for its last day, so `1995` means 1995-12-31. Any
+other date, or a second `--as-of`, is a wrong option. A spelling is left out if its range begins
+after that day. Every tree is worked out afresh for those that stay, and only they are priced.
+
+Every row of both files is still checked against the whole list, and evidence may name a spelling
+that's left out. A spelling that stays has to get one of its attested origins as usual, and that
+can't be a parent that's left out. **If it has no other, no tree keeps the evidence at that date,**
+and the command names the spelling. The other two trees can still be had without `--evidence`.
 
 ## What's proved, checked and tested
 
@@ -122,6 +147,14 @@ src/evidence.stet and src/main.stet.
 - The old tree and the new one are found and drawn from the list alone, and the old module is only
   asked for that one comparison.
 
+**Proved of `--as-of`,** for the day as it was read. The claims are in src/cutoff.stet and
+src/main.stet. With that option, all that's above is about the spellings that stay.
+
+- The spellings that are compared are exactly those whose ranges begin by that day, unchanged and in
+  the list's order. Without the option, they're the whole list.
+- The old module is asked nothing about a spelling that's left out.
+- The evidence is read against the whole list, whatever the day.
+
 **Also proved:**
 
 - A comparison only fails if the old module does, or gives a bad price, or a tree that breaks one of
@@ -133,9 +166,9 @@ src/evidence.stet and src/main.stet.
   spelling has one.
 - Reading either CSV never panics, and the list never gives two spellings that have the same
   characters.
-- When it succeeds, `run` in src/main.stet has printed just the report on the spellings that it read,
-  and then the one on any evidence. If reading or comparing them fails, or the evidence is refused,
-  it has printed nothing.
+- When it succeeds, `run` in src/main.stet has printed just the report on the spellings that it read
+  and didn't leave out, and then the one on any evidence. If reading or comparing them fails, or the
+  evidence is refused, it has printed nothing.
 
 **Checked on every run:** what the old module answers. Each price has to be a whole number in range,
 and its tree has to keep the first two rules.
@@ -151,5 +184,8 @@ and its tree has to keep the first two rules.
   2,000 random lists in random layouts. The proofs take them as they were read.
 - That the evidence's rows are read correctly, that the first bad one is refused, and what each
   refusal says, on examples.
+- That the date of `--as-of` is read as its last day, that a bad date or a repeated option is
+  refused, and that a bad row is refused at a date that leaves it out, on examples. On 300 random
+  families, the whole output is compared with what trimmed copies of the two files give.
 - src/old_module.py, which passes questions to the old module and checks its prices.
   test/bad_module.py runs the built program on modules that misbehave.
