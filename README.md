@@ -123,55 +123,55 @@ and the command names the spelling. The other two trees can still be had without
 
 ## What's proved, checked and tested
 
-**Proved, whatever Python answers,** of any pair of trees that gets as far as being drawn. The claims
-are in src/comparison.stet and src/trees.stet, and the reasoning is in src/proofs/.
+The proofs start from the spellings, evidence and date as they were read, and from Python's answers
+as src/old_module.py passed them on. They end with the trees that are found. Reading the input
+correctly, and drawing those trees, are only tested. With `--as-of`, the trees are those of the
+spellings that stay.
 
-- Each spelling has exactly one parent or is a fresh coinage, and none is its own ancestor.
-- A parent is never definitely later than its child.
-- The new tree costs no more than the old one, or than any other that keeps those two rules. Of the
-  trees that cost the same, none keeps more of the old tree's links.
-- The old tree is the one that src/old_module.py gave for these spellings, and each price is what it
-  answered for that very link.
-- The alternatives that are found for a link are exactly the other origins that its spelling has in
-  equally cheap trees.
+**Proved of the old tree and the new one,** whatever Python answers. The claims are in
+src/comparison.stet and src/trees.stet, and the reasoning is in src/proofs/.
 
-**Proved of the evidence tree,** for the rows as they were read. The claims are in src/revision.stet,
-src/evidence.stet and src/main.stet.
+- Both trees are *valid*: each spelling has exactly one parent or is a fresh coinage, none is its own
+  ancestor, and no parent is definitely later than its child.
+- The new tree costs no more than the old one, or than any other valid tree. Of the valid trees that
+  cost the same, none keeps more of the old tree's links.
+- The old tree is the one that Python gave for these spellings, and each price is what it answered
+  for that very link.
+- A link's alternatives are exactly the other origins that its spelling has in equally cheap trees.
+- Finding the two trees fails only if Python reports an error, such as a bad price, or gives a tree
+  that isn't valid.
 
-- It keeps the first two rules and all of the evidence, and no tree that does is cheaper, at the same
-  prices. Of those that cost the same, none keeps more of the new tree's links.
-- The alternatives that are found for a link are exactly the other origins that its spelling has in
-  equally cheap trees that keep the evidence.
-- Good rows are refused only when no tree keeps them. The spellings that are found to be untraceable
-  are exactly those that no allowed links trace back to a fresh coinage, in the list's order.
-- The old tree and the new one are found and drawn from the list alone, and the old module is only
-  asked for that one comparison.
+**Proved of the evidence tree.** The claims are in src/revision.stet, src/evidence.stet and
+src/main.stet.
 
-**Proved of `--as-of`,** for the day as it was read. The claims are in src/cutoff.stet and
-src/main.stet. With that option, all that's above is about the spellings that stay.
+- It's valid and keeps all of the evidence, and no such tree is cheaper, at the same prices. Of those
+  that cost the same, none keeps more of the new tree's links.
+- A link's alternatives are exactly the other origins that its spelling has in equally cheap trees
+  that keep the evidence.
+- Once its rows have been read, the evidence is refused only if no valid tree keeps it. The spellings
+  to blame are exactly those that no allowed links trace back to a fresh coinage, in the list's order.
+- Evidence never changes the old tree or the new one, and asks nothing more of the old module.
 
-- The spellings that are compared are exactly those whose ranges begin by that day, unchanged and in
-  the list's order. Without the option, they're the whole list.
+**Proved of `--as-of`.** The claims are in src/cutoff.stet and src/main.stet.
+
+- The trees have exactly the spellings whose ranges begin by that day, with their ranges unchanged.
+  They're worked out from those alone, in the list's order. Without the option, every spelling stays.
 - The old module is asked nothing about a spelling that's left out.
-- The evidence is read against the whole list, whatever the day.
+- The code that checks the evidence's rows is given the whole list, whatever the day.
 
 **Also proved:**
 
-- A comparison only fails if the old module does, or gives a bad price, or a tree that breaks one of
-  the first two rules.
 - Once the old module has answered, the searches for the new tree, the evidence tree and their
-  alternatives end, and never panic. That supposes enough memory and fewer than 2^31 spellings, and
+  alternatives end, and never crash. That supposes enough memory and fewer than 2^31 spellings, and
   doesn't say how long they take.
 - The search behind the cautions finds an ancestor that's definitely later if, and only if, a
   spelling has one.
-- Reading either CSV never panics, and the list never gives two spellings that have the same
-  characters.
-- When it succeeds, `run` in src/main.stet has printed just the report on the spellings that it read
-  and didn't leave out, and then the one on any evidence. If reading or comparing them fails, or the
-  evidence is refused, it has printed nothing.
+- No text in either CSV file can crash its reader, and no spelling is read into the list twice.
+- A run that succeeds prints the report on those trees, and nothing else. If a file is refused, or
+  the old module fails, no tree is printed.
 
 **Checked on every run:** what the old module answers. Each price has to be a whole number in range,
-and its tree has to keep the first two rules.
+and its tree has to be valid.
 
 **Only tested:**
 
@@ -180,12 +180,15 @@ and its tree has to keep the first two rules.
   random families, and on 2,000 with random evidence wherever some tree keeps it.
 - That no alternative is listed twice, their order, and that a caution names the nearest ancestor
   that's definitely later.
-- That a good CSV file is accepted, and that all of its spellings and dates are read correctly, on
-  2,000 random lists in random layouts. The proofs take them as they were read.
-- That the evidence's rows are read correctly, that the first bad one is refused, and what each
-  refusal says, on examples.
-- That the date of `--as-of` is read as its last day, that a bad date or a repeated option is
-  refused, and that a bad row is refused at a date that leaves it out, on examples. On 300 random
-  families, the whole output is compared with what trimmed copies of the two files give.
+- That a good list is accepted, and that all of its spellings and dates are read correctly, on 2,000
+  random lists in random layouts.
+- That good rows of evidence are accepted and read correctly, and that the first bad row of either
+  file is refused, even at a date that leaves it out, on examples.
+- That the date of `--as-of` is read as its last day, and that a bad date or a repeated option is
+  refused, on examples.
+- That `--as-of` prints what copies of the two files would, with the rows that name a later spelling
+  deleted, on 300 random families. The exception is a spelling whose attested origins are all left
+  out: such copies would forget them, but `--as-of` refuses the evidence.
+- The exit codes, and what each refusal says, on examples.
 - src/old_module.py, which passes questions to the old module and checks its prices.
   test/bad_module.py runs the built program on modules that misbehave.
