@@ -544,3 +544,83 @@ test "a date gives what trimmed copies of the two files would" with scenarios {
 
   expect 30 < refused < 150
 }
+
+fn joined(place: Str) -> CommandResult {
+  advice = "if it's a ditto mark, write out what it stands for"
+  refusal(1, "{place}: a quote joins lines that look like separate rows ({advice})")
+}
+
+test "rows that ditto marks would join are refused" with scenarios {
+  list = """
+    spelling,source,earliest,latest
+    please,forum,1985,1990
+    pls,",1992,1998
+    plz,",1994,1999
+
+    """
+
+  evidence = """
+    spelling,finding,parent,source
+    plx,from,plz,forum
+    plox,from,plz,"
+    plzzz,not from,plzz,"
+
+    """
+
+  with_tool(() => {
+    expect run_command("", input: list) == joined("line 3")
+
+    write_file("evidence.csv", evidence)
+    expect run_command("--evidence evidence.csv", input: longer_please)
+      == joined("in the evidence: line 3")
+  })
+}
+
+const trees_of_1999 = """
+  Old tree, attached in date order: costs 18
+  please     1985 to 1990  10  fresh coinage
+  └─ pls     1992 to 1998   6
+     └─ plz  1994 to 1999   2
+
+  New tree, the cheapest: costs 18, which is the same
+  please     1985 to 1990  10  fresh coinage
+  └─ pls     1992 to 1998   6
+     └─ plz  1994 to 1999   2
+
+  """
+
+test "a note may run over several lines" with scenarios {
+  list = """
+    source,spelling,earliest,latest,note
+    "forum,
+    and chat",please,1985,1990,
+    chat,pls,1992,1998,"seen twice
+    in mail, news, chat, 1993, and later"
+    ,plz,1994,1999,
+
+    """
+
+  evidence = """
+    spelling,finding,parent,source
+    plz,from,please,"a letter
+    from, it seems, a student, 1995"
+
+    """
+
+  stdout = """
+    {trees_of_1999}
+    Evidence tree: costs 20, which is 2 more than the new tree
+    please     1985 to 1990  10  fresh coinage
+    └─ plz     1994 to 1999   8  (attested)
+       └─ pls  1992 to 1998   2
+
+    Changed: "pls" is from "plz", not from "please".
+    Changed: "plz" is from "please", not from "pls".
+
+    """
+
+  with_tool(() => {
+    write_file("evidence.csv", evidence)
+    expect run_command("--evidence evidence.csv", input: list) == CommandResult { stdout }
+  })
+}
