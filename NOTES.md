@@ -23,6 +23,7 @@
 11. The old tree and the new one are then just what the list would give with the other rows deleted,
     and the old module is asked nothing about a spelling that's left out.
 12. Whatever the date, every row of both files is checked against the whole list.
+13. A line that looks like a row is never silently joined to another that does.
 
 ## Other rules
 - The old module is the stand-in, legacy/slang_tree.py. It prices a fresh coinage too, and every tree
@@ -38,6 +39,8 @@
   nothing but invisible characters, such as a zero-width space, is blank.
 - Columns are found by name, in any order and any case, and other columns are ignored. Only the
   three that are needed have to have unique names. Every row has as many cells as the header.
+- The rule about ditto marks covers the header's row too. It comes before any other mistake in a row,
+  and also applies to the lines that a row has run over when its quotes turn out to be wrong.
 - A year has four digits, from 0001 to 9999.
 - Of several cheapest trees, the new tree keeps as many of the old tree's links as any, and the
   evidence tree as many of the new tree's.

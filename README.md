@@ -58,6 +58,23 @@ or gave a tree that breaks a rule. That includes a failure to import it. If it k
 as `os._exit` does, the code is 2 during the import and 101 afterward. A closed pipe, as after `|
 head`, ends the command quietly with 141.
 
+## Ditto marks
+
+In CSV, a `"` opens a quoted cell, which may run over several lines. So two ditto marks would read as
+one long note, and the rows between them would be lost. In both files, a row that runs over several
+lines is refused if two or more of them *look like rows*. To tell, a line is split at every comma,
+and spaces and quotes are taken off each piece's ends. It looks like a row of the list if the pieces
+in the places of `earliest` and `latest` are both dates, and of the evidence if the piece in the
+place of `finding` is one of the four findings.
+
+**No rule can always tell ditto marks from a note, and this one can err both ways:**
+
+- A row is still lost without a word if fewer than two of the joined lines look like rows. A line
+  doesn't if its date or finding is mistyped, or is shifted by a comma in a quoted cell before it, as
+  in `"o, rly",2003,2005,"`. So write out what a ditto mark stands for.
+- A real note is refused if it makes two lines look like rows, counting the row's own, as it may if
+  it quotes another row. Reword it, or put it on one line.
+
 ## Evidence
 
     tmp/main --evidence examples/please-evidence.csv examples/please.csv
@@ -184,6 +201,8 @@ and its tree has to be valid.
   random lists in random layouts.
 - That good rows of evidence are accepted and read correctly, and that the first bad row of either
   file is refused, even at a date that leaves it out, on examples.
+- That rows joined by ditto marks are refused with their first line, and that other notes of several
+  lines change nothing, on thousands of random files of both kinds.
 - That the date of `--as-of` is read as its last day, and that a bad date or a repeated option is
   refused, on examples.
 - That `--as-of` prints what copies of the two files would, with the rows that name a later spelling

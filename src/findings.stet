@@ -30,7 +30,7 @@ pub fn parse(source: Str, spellings: [Spelling]) -> List<Finding> {
   var positions = Map<Text, Size>(), findings = List<Finding>()
   for position, spelling in spellings { positions[spelling.text] = position }
 
-  sheets.each_row(source, ["spelling", "finding", "parent"], (line, cells) => {
+  sheets.each_row(source, ["spelling", "finding", "parent"], looks_like_row, (line, cells) => {
     finding = parse_row(cells[0], cells[1], cells[2], positions) catch problem {
       fail BadRow { line, problem }
     }
@@ -42,16 +42,22 @@ pub fn parse(source: Str, spellings: [Spelling]) -> List<Finding> {
   findings
 }
 
-fn parse_row(name: Str, kind: Str, parent_name: Str, positions: Map<Text, Size>) -> Finding {
-  spelling = positions.get(unicode.nfc(name)) else fail Problem.unknown_spelling
-  (is_attested, has_parent) = match kind.lower_ascii() {
+// Whether the finding attests an origin, and whether that origin is a parent.
+fn parse_kind(kind: Str) -> (Bool, Bool)? {
+  match kind.lower_ascii() {
     "from" => (true, true)
     "not from" => (false, true)
     "coined" => (true, false)
     "not coined" => (false, false)
-    else => fail Problem.unknown_finding
+    else => none
   }
+}
 
+fn looks_like_row(pieces: [Str]) -> Bool { pieces is [_, kind, _] and parse_kind(kind) is not none }
+
+fn parse_row(name: Str, kind: Str, parent_name: Str, positions: Map<Text, Size>) -> Finding {
+  spelling = positions.get(unicode.nfc(name)) else fail Problem.unknown_spelling
+  (is_attested, has_parent) = parse_kind(kind) else fail Problem.unknown_finding
   if not has_parent {
     if not sheets.is_blank(parent_name) { fail Problem.needless_parent }
     return Finding { spelling, origin: :coinage, is_attested }

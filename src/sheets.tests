@@ -97,3 +97,49 @@ test "a note of several lines changes nothing, unless it holds rows" {
     expect is_refused_for_a_quote(outcome(kind, written(rows)), at + 1)
   }
 }
+
+fn is_joined(kind: Kind, source: Str, line: Size = 2) -> Bool {
+  outcome(kind, source) == :refused("{JoinedRows { line }}")
+}
+
+const list_header = "spelling,earliest,latest,note,source\n"
+
+test "a line looks like a row of the list by its two dates alone" {
+  row = "{list_header}so,1990,1991,,\"see\n"
+  expect is_joined(:list, "{row}{each(",2005,1990", `x, ""1990"" ,1991-02-03,,,,`)}\"")
+  expect outcome(:list, "{row}{each("x,1990", "x,1990,1991s", "x,0000,1991", "1990,1991,x")}\"")
+    == outcome(:list, "{list_header}so,1990,1991,,")
+}
+
+test "a line looks like a row of the evidence by its finding alone" {
+  row = "spelling,finding,parent,note\nso,coined,,\"see\n"
+  expect is_joined(:evidence, "{row}{each("x,from", `,""Not Coined"",x,,,`)}\"")
+  expect outcome(:evidence, "{row}{each("from,x", "x,from so,x", "x,,from")}\"")
+    == outcome(:evidence, "{row}\"")
+}
+
+test "ditto marks are blamed before whatever else they make wrong with the row" {
+  rows = each(
+    "so,1990,1991,\",\nsoo,1990,1991,,\"",
+    "so,1990,1991,\",\nsoo,1990,1991,\",5\" disk",
+    "\",1990,1991,,\n\",1990,1991,,",
+    "so,1992,1991,,\"\nsoo,1990,1991,,\"\n\"open",
+  )
+
+  expect is_joined(:list, "{list_header}\n{rows}", line: 3)
+}
+
+test "a row that's bad by itself isn't put down to ditto marks" {
+  dittos = "soo,1990,1991,,\"\nzo,1990,1991,,\""
+  expect outcome(:list, "{list_header}so,1992,1991,,\n{dittos}")
+    == :refused("line 2: earliest is after latest")
+  source = "{list_header}so,1990,1991,,\nzo,1990,1991,,\"a\"b\n{dittos}"
+  expect spellings.parse(source) fails csv.ParseError { line: 3, kind: :text_after_quote }
+}
+
+// README.md gives this as the rule's limit.
+test "ditto marks aren't noticed unless two of their lines look like rows" {
+  rows = each("so,1990,1991,,\"\nsoo,1990s,1991,,\"", "\"o, rly\",1990,1991,,\"\nsoo,1990,1991,,\"")
+
+  expect spellings.parse("{list_header}{rows}").size == 1
+}

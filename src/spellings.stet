@@ -52,6 +52,12 @@ fn parse_row(text: Str, earliest: Str, latest: Str) -> Spelling {
   }
 }
 
+fn looks_like_row(pieces: [Str]) -> Bool {
+  pieces is [_, earliest, latest]
+    and parse_period(earliest) is not none
+    and parse_period(latest) is not none
+}
+
 spec fn are_distinct(spellings: [Spelling]) -> Bool {
   every later in 0..spellings.size {
     every earlier in 0..later { spellings[earlier].text != spellings[later].text }
@@ -65,7 +71,7 @@ pub fn parse(source: Str) -> List<Spelling> {
   claim never panics
 
   var spellings = List<Spelling>(), seen = Set<Text>()
-  sheets.each_row(source, ["spelling", "earliest", "latest"], (line, cells) => {
+  sheets.each_row(source, ["spelling", "earliest", "latest"], looks_like_row, (line, cells) => {
     invariant are_distinct(spellings) and every listed in spellings { seen.has(listed.text) }
 
     spelling = parse_row(cells[0], cells[1], cells[2]) catch problem {
