@@ -624,3 +624,34 @@ test "a note may run over several lines" with scenarios {
     expect run_command("--evidence evidence.csv", input: list) == CommandResult { stdout }
   })
 }
+
+test "a spreadsheet's empty rows are skipped" with scenarios {
+  stdout = """
+    {trees_of_1999}
+    Evidence tree: costs 19, which is 1 more than the new tree
+    please  1985 to 1990  10  fresh coinage
+    plz     1994 to 1999   7  fresh coinage
+    └─ pls  1992 to 1998   2
+
+    Changed: "pls" is from "plz", not from "please".
+    Changed: "plz" is a fresh coinage, not from "pls".
+
+    """
+
+  with_tool(() => {
+    list = ",,\n{header}please,1985,1990\n,,\npls,1992,1998\n  \nplz,1994,1999\n, ,,,\n"
+    expect run_with_evidence(list, ",,\nplz,not from,pls\n\"\",\"\",\"\"\n")
+      == CommandResult { stdout }
+  })
+}
+
+test "empty rows count as lines, and a row with only a note isn't empty" with scenarios {
+  with_tool(() => {
+    list = "spelling,earliest,latest,note\nplease,1985,1990,\n,,,\n,,,\n,,,look this up\n"
+    expect run_command("", input: list) == refusal(1, "line 5: the spelling is blank")
+
+    write_file("evidence.csv", ",\nspelling,finding,parent,note\n,,,\n,,,look this up\n")
+    expect run_command("--evidence evidence.csv words.csv")
+      == refusal(1, "in the evidence: line 4: the spelling isn't in the list")
+  })
+}
