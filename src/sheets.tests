@@ -143,3 +143,41 @@ test "ditto marks aren't noticed unless two of their lines look like rows" {
 
   expect spellings.parse("{list_header}{rows}").size == 1
 }
+
+fn random_empty_row(edit rng: random.Rng) -> List<Text> {
+  List.filled_by(1 + rng.below(7), _ => {
+    pick(edit rng, ["", "", " ", "\t", "\u{a0}", "\u{200b}", `""`, ` " " `, "\"\n\""])
+  })
+}
+
+// Leaves one row, which may be the header, with nothing but a note.
+fn spoil(edit rows: List<List<Text>>, at: Size) {
+  column = note_column(rows)
+  rows[at] = List.filled(rows[at].size, "")
+  rows[at][column] = "look this up"
+}
+
+test "empty rows change nothing but line numbers" {
+  kind = each(Kind.all)
+  for seed in 0..1000 {
+    var rng = random.new(u64(seed)), rows = random_rows(edit rng, kind)
+    at = rng.below(rows.size)
+    if rng.chance(0.5) { spoil(edit rows, at) }
+
+    var source = pick(edit rng, ["", "\u{feff}"]), line = 0
+    for index in 0..=rows.size {
+      source += written(List.filled_by(rng.below(3), _ => random_empty_row(edit rng)))
+      if index == at { line = source.count("\n") + 1 }
+      if rows.get(index) is some(row) { source += written([row]) }
+    }
+
+    expect outcome(kind, source) == match outcome(kind, written(rows)) {
+      :rows(read) => Outcome.rows(read)
+      :refused(message) => :refused(message.replace("line {at + 1}:", "line {line}:"))
+    }
+  }
+}
+
+test "a file of nothing but empty rows has no header" {
+  expect spellings.parse(each(",,", ",,\n \n\"\"\n")) fails BadHeader { .. }
+}
