@@ -24,6 +24,7 @@
     and the old module is asked nothing about a spelling that's left out.
 12. Whatever the date, every row of both files is checked against the whole list.
 13. A line that looks like a row is never silently joined to another that does.
+14. Adding empty rows between rows changes nothing but line numbers.
 
 ## Other rules
 - The old module is the stand-in, legacy/slang_tree.py. It prices a fresh coinage too, and every tree
@@ -38,7 +39,9 @@
 - A spelling that's blank, is listed twice or has a control character is refused. One that has
   nothing but invisible characters, such as a zero-width space, is blank.
 - Columns are found by name, in any order and any case, and other columns are ignored. Only the
-  three that are needed have to have unique names. Every row has as many cells as the header.
+  three that are needed have to have unique names. Every row has as many cells as the header,
+  unless it's empty.
+- A row is empty if all of its cells are blank, as a spelling can be, even those in ignored columns.
 - The rule about ditto marks covers the header's row too. It comes before any other mistake in a row,
   and also applies to the lines that a row has run over when its quotes turn out to be wrong.
 - A year has four digits, from 0001 to 9999.

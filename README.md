@@ -51,6 +51,9 @@ The input is a CSV file, or standard input, with the columns `spelling`, `earlie
 date is a year, a month or a day: `2009`, `2009-03` or `2009-03-14`. Python prices every possible
 link, so 300 spellings take a few seconds, and 1,500 about two minutes.
 
+In this file and the evidence, a row whose cells are all blank is skipped, even before the header. It
+still counts in line numbers.
+
 The exit code is 1 for a mistake in the list or the evidence, or for evidence that no tree keeps, 2
 for a wrong option or a file that can't be read, 3 if output was lost, and 4 if the old module
 raised an exception, called `sys.exit`, gave a price that isn't a whole number from 0 to 2^32 - 1,
@@ -203,6 +206,7 @@ and its tree has to be valid.
   file is refused, even at a date that leaves it out, on examples.
 - That rows joined by ditto marks are refused with their first line, and that other notes of several
   lines change nothing, on thousands of random files of both kinds.
+- That empty rows change nothing but line numbers, on 2,000 random files.
 - That the date of `--as-of` is read as its last day, and that a bad date or a repeated option is
   refused, on examples.
 - That `--as-of` prints what copies of the two files would, with the rows that name a later spelling

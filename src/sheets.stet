@@ -30,7 +30,7 @@ pub fn each_row<E>(
 ) {
   strict = csv.repair(source, ',', csv.Leniency { trim_around_quotes: true })
   var reader = csv.reader(strict, ',')
-  if not reader.next() { fail BadHeader { columns: wanted } }
+  if not next_row(edit reader) { fail BadHeader { columns: wanted } }
   names = reader.row.map(name => unicode.trim(name).lower_ascii())
   columns = wanted.map(name => {
     find_column(name, names, reader.line) else fail BadHeader { columns: copy wanted }
@@ -44,13 +44,22 @@ pub fn each_row<E>(
   }
 }
 
+// Skips any rows whose cells are all blank, which is how a spreadsheet saves an empty one.
+fn next_row(edit reader: csv.Reader) -> Bool {
+  while reader.next() {
+    if not reader.row.all(cell => is_blank(cell)) { return true }
+  }
+
+  false
+}
+
 fn next_separate_row(
   edit reader: csv.Reader,
   source: Str,
   columns: [Size],
   looks_like_row: fn([Str]) -> Bool,
 ) -> Bool {
-  has_row = reader.next() catch e {
+  has_row = next_row(edit reader) catch e {
     // A ditto mark may run on to the next quoted cell, which would then get the blame.
     var so_far = List<Str>()
     for index, line in source.lines() {
@@ -95,5 +104,5 @@ fn find_column(name: Str, names: [Text], line: Size) -> Size? {
 }
 
 pub fn is_blank(cell: Str) -> Bool {
-  cell.char_list().all(char => char.is_space() or unicode.is_default_ignorable(char))
+  cell.chars.all(char => char.is_space() or unicode.is_default_ignorable(char))
 }
