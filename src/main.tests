@@ -462,6 +462,17 @@ test "evidence may name spellings that are left out" with scenarios {
   })
 }
 
+// Each of the `links` is a spelling, and a parent that's left out.
+fn no_tree_as_of(date: Str, names: Str, links: [(Str, Str)] = []) -> CommandResult {
+  var message =
+    "as of {date}, no tree keeps the evidence: {names} can't be traced back to a fresh coinage"
+  for (child, parent) in links {
+    message += "; \"{child}\" is attested from \"{parent}\", which is left out"
+  }
+
+  refusal(1, message)
+}
+
 test "a spelling whose attested parent is left out needs another attested origin" with scenarios {
   stdout = """
     {trees_of_2001}
@@ -477,7 +488,29 @@ test "a spelling whose attested parent is left out needs another attested origin
 
   with_tool(() => {
     expect run_as_of("2001", rows: "plzzz,from,plzz\nplzzz,coined,") == CommandResult { stdout }
-    expect run_as_of("2001", rows: "plzzz,from,plzz") == no_tree(`"plzzz"`)
+    expect run_as_of("2001", rows: "plzzz,from,plzz")
+      == no_tree_as_of("2001", `"plzzz"`, [("plzzz", "plzz")])
+  })
+}
+
+test "a refusal gives the date, and each attested parent that it leaves out" with scenarios {
+  rows = """
+    plzzz,from,plx
+    plzzz,from,plzz
+    plzzz,from,PLZ
+    plzzz,from,plzz
+    plzzz,not from,PLZ
+    plz,from,pls
+
+    """
+
+  with_tool(() => {
+    expect run_as_of("2002-05", "{longer_please}PLZ,2003,2003\n", rows) == refusal(
+      1,
+      `as of 2002-05, no tree keeps the evidence: "plzzz" can't be traced back to a fresh coinage; `
+        + `"plzzz" is attested from "plzz", which is left out; `
+        + `"plzzz" is attested from "plx", which is left out`,
+    )
   })
 }
 
@@ -485,8 +518,8 @@ test "only the spellings that stay are traced, and only through each other" with
   with_tool(() => {
     cycle = "plx,from,plzz\nplzz,from,plx"
     expect run_as_of("2001", rows: cycle) == run_as_of("2001", rows: "")
-    expect run_as_of("2005", rows: cycle) == no_tree(`"plzz", "plx"`)
-    expect run_as_of("2001", words, "sooo,not coined,") == no_tree(`"sooo"`)
+    expect run_as_of("2005", rows: cycle) == no_tree_as_of("2005", `"plzz", "plx"`)
+    expect run_as_of("2001", words, "sooo,not coined,") == no_tree_as_of("2001", `"sooo"`)
   })
 }
 
