@@ -557,8 +557,31 @@ fn trimmed_rows(found: [Finding], listed: [Spelling], kept: [Spelling]) -> Text 
   text
 }
 
-test "a date gives what trimmed copies of the two files would" with scenarios {
-  var refused = 0
+// The attested links from a parent that's left out to one of the `named` spellings, unless they're
+// ruled out too.
+fn cut_links(
+  found: [Finding],
+  listed: [Spelling],
+  kept: [Spelling],
+  named: [Spelling],
+) -> List<(Str, Str)> {
+  var links = List<(Str, Str)>()
+  for spelling, child in listed {
+    for position, parent in listed {
+      row = Finding { spelling, origin: :parent(position), is_attested: true }
+      stands = found.has(row) and not found.has(Finding { ..row, is_attested: false })
+      if stands and named.has(child) and not kept.has(parent) {
+        links.push((child.text, parent.text))
+      }
+    }
+  }
+
+  links
+}
+
+test "a date gives what trimmed copies of the two files would, and explains a refusal"
+    with scenarios {
+  var refused = 0, explained = 0
   for seed in 0..300 {
     listed = random_spellings(u64(seed), seed % 11)
     found = random_findings(u64(seed), listed)
@@ -569,13 +592,25 @@ test "a date gives what trimmed copies of the two files would" with scenarios {
         expect run_as_of("{year}", list_text(listed)) == run_command("", input: list_text(kept))
 
         outcome = run_as_of("{year}", list_text(listed), trimmed_rows(found, listed, listed))
-        expect outcome == run_with_evidence(list_text(kept), trimmed_rows(found, listed, kept))
-        if outcome.exit_code != 0 { refused += 1 }
+        copied = run_with_evidence(list_text(kept), trimmed_rows(found, listed, kept))
+        if copied.exit_code == 0 {
+          expect outcome == copied
+          return
+        }
+
+        named = kept.filter(word => copied.stderr.contains("\"{word.text}\""))
+        names = named.map(word => "\"{word.text}\"").join(", ")
+        links = cut_links(found, listed, kept, named)
+        expect copied == no_tree(names)
+        expect outcome == no_tree_as_of("{year}", names, links)
+        refused += 1
+        if not links.is_empty() { explained += 1 }
       })
     }
   }
 
   expect 30 < refused < 150
+  expect 10 < explained < refused
 }
 
 fn joined(place: Str) -> CommandResult {
