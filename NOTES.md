@@ -1,11 +1,7 @@
 # Notes
 
 ## Open questions
-- With `--as-of`, what should happen to a spelling that stays when all of its attested origins are
-  left out? An example is `plzzz,from,plzz` with examples/please.csv, as of 2001. Any origin that it
-  could be drawn with contradicts the evidence, so by rule 7 the command says that no tree keeps the
-  evidence, and names it. The same files then give no trees at that date. Ignoring the row would
-  give them, but with a link that the researcher's sources deny.
+None.
 
 ## Rules that must always hold
 1. Each spelling has exactly one parent, or is marked as a fresh coinage.
@@ -15,7 +11,9 @@
 5. Every tree is priced by the old module.
 6. A link of the new tree, or of the evidence tree, is marked if, and only if, it has an equally cheap
    alternative.
-7. The evidence tree keeps rules 1 to 3 and all of the evidence, and no tree that does is cheaper.
+7. The evidence tree keeps rules 1 to 3 and all of the evidence, and no tree that does is cheaper. So
+   a spelling never gets an origin that the evidence denies, even when `--as-of` leaves out all of
+   its attested parents.
 8. Good rows of evidence are refused only when no such tree exists.
 9. Evidence never changes the old tree or the new one, and asks nothing more of the old module.
 10. With `--as-of`, the trees show exactly the spellings whose ranges begin by the end of that date.

@@ -141,6 +141,11 @@ that's left out. A spelling that stays has to get one of its attested origins as
 can't be a parent that's left out. **If it has no other, no tree keeps the evidence at that date,**
 and the command names the spelling. The other two trees can still be had without `--evidence`.
 
+With `--as-of`, that refusal always begins with the date as it was given. For each spelling that it
+names, it adds each attested parent that's left out and isn't also ruled out, in the list's order:
+
+    as of 2001, no tree keeps the evidence: "plzzz" can't be traced back to a fresh coinage; "plzzz" is attested from "plzz", which is left out
+
 ## What's proved, checked and tested
 
 The proofs start from the spellings, evidence and date as they were read, and from Python's answers
@@ -172,12 +177,14 @@ src/main.stet.
   to blame are exactly those that no allowed links trace back to a fresh coinage, in the list's order.
 - Evidence never changes the old tree or the new one, and asks nothing more of the old module.
 
-**Proved of `--as-of`.** The claims are in src/cutoff.stet and src/main.stet.
+**Proved of `--as-of`.** The claims are in src/cutoff.stet, src/evidence.stet and src/main.stet.
 
 - The trees have exactly the spellings whose ranges begin by that day, with their ranges unchanged.
   They're worked out from those alone, in the list's order. Without the option, every spelling stays.
 - The old module is asked nothing about a spelling that's left out.
 - The code that checks the evidence's rows is given the whole list, whatever the day.
+- The search behind a refusal's clauses finds exactly the given spellings' attested parents that are
+  left out and aren't ruled out. What it's given, and the clauses' words and order, are only tested.
 
 **Also proved:**
 
@@ -211,7 +218,8 @@ and its tree has to be valid.
   refused, on examples.
 - That `--as-of` prints what copies of the two files would, with the rows that name a later spelling
   deleted, on 300 random families. The exception is a spelling whose attested origins are all left
-  out: such copies would forget them, but `--as-of` refuses the evidence.
+  out: such copies would forget them, but `--as-of` refuses the evidence. Each refusal's date and
+  clauses are compared too.
 - The exit codes, and what each refusal says, on examples.
 - src/old_module.py, which passes questions to the old module and checks its prices.
   test/bad_module.py runs the built program on modules that misbehave.

@@ -2,16 +2,21 @@
 import time { Date }
 import ./spellings { Spelling, parse_period }
 
-pub data Cutoff { last_day: Date }
+pub data Cutoff {
+  last_day: Date,
+  written: Text,  // The date as it was given, such as "2002-05".
+}
 
 pub Cutoff is Shown {
-  fn text(self) -> Text { "{@last_day}" }
+  fn text(self) -> Text { @written }
 }
 
 pub Cutoff is FromText {
   misfit = "has to be a date such as 2009, 2009-03 or 2009-03-14"
 
-  fn read(text: Str) -> Cutoff? { Cutoff { last_day: (try parse_period(text)).latest } }
+  fn read(text: Str) -> Cutoff? {
+    Cutoff { last_day: (try parse_period(text)).latest, written: text }
+  }
 }
 
 pub data Split { staying: List<Spelling>, left_out: List<Spelling> }

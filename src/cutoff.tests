@@ -7,11 +7,16 @@ Arguments is cli.Cli
 fn cutoff(date: Str) -> Cutoff { cli.parse<Arguments>("test", ["--as-of={date}"]).as_of }
 
 test "a date stands for its last day" {
-  expect "{cutoff("2001")}" == "2001-12-31"
-  expect "{cutoff("2004-02")}" == "2004-02-29"
-  expect "{cutoff("2100-02")}" == "2100-02-28"
-  expect "{cutoff("0001-01-01")}" == "0001-01-01"
-  expect "{cutoff("9999")}" == "9999-12-31"
+  expect "{cutoff("2001").last_day}" == "2001-12-31"
+  expect "{cutoff("2004-02").last_day}" == "2004-02-29"
+  expect "{cutoff("2100-02").last_day}" == "2100-02-28"
+  expect "{cutoff("0001-01-01").last_day}" == "0001-01-01"
+  expect "{cutoff("9999").last_day}" == "9999-12-31"
+}
+
+test "a date is shown as it was given" {
+  date = each("2001", "2001-12", "2001-12-31")
+  expect "{cutoff(date)}" == date
 }
 
 test "anything but a year, a month or a day is refused" {

@@ -114,6 +114,38 @@ pub fn Evidence.untraceable(self, spellings: [Spelling]) -> List<Size> {
   all.filter(child => not is_traced[child])
 }
 
+// The links to these `children` that are attested and not ruled out, but whose parents aren't among
+// the first `staying` spellings. Each is a child and its parent, and they're in that order.
+pub fn Evidence.cut_links(self, children: [Size], staying: Size) -> List<(Size, Size)> {
+  claim every child: Size {
+    every parent: Size {
+      result.has((child, parent))
+        == (children.has(child)
+          and parent >= staying
+          and @findings.has(Finding { spelling: child, origin: :parent(parent), is_attested: true })
+          and not @findings.has(Finding {
+            spelling: child,
+            origin: :parent(parent),
+            is_attested: false,
+          }))
+    }
+  }
+
+  wanted = Set.of(children)
+  var links = @findings.filter_map(finding => {
+    :parent(parent) = finding.origin else return none
+    is_cut = finding.is_attested and parent >= staying and wanted.has(finding.spelling)
+    if is_cut and @allows(finding.spelling, finding.origin) {
+      (finding.spelling, parent)
+    } else {
+      none
+    }
+  })
+
+  links.sort()
+  links
+}
+
 // For each spelling, those that may be its children.
 fn Evidence.open_links(self, spellings: [Spelling]) -> Links {
   proved require spellings.size <= prices.max_spellings

@@ -56,7 +56,13 @@ fn read_findings(file: cli.File, words: [Spelling]) -> List<Finding> {
   }
 }
 
-fn accept_evidence(rows: [Finding], words: [Spelling]) -> Evidence {
+// The rows number the `words` that stay first, and then those that are left out.
+fn accept_evidence(
+  rows: [Finding],
+  words: [Spelling],
+  left_out: [Spelling],
+  as_of: Cutoff?,
+) -> Evidence {
   claim if succeeds { result == Evidence.of(rows) and result.can_trace_all(words) }
 
   // Good rows are refused only when no tree keeps them.
@@ -79,14 +85,20 @@ fn accept_evidence(rows: [Finding], words: [Spelling]) -> Evidence {
   if lost.is_empty() { return accepted }
 
   names = lost.map(position => "\"{words[position].text}\"").join(", ")
-  message = "no tree keeps the evidence: {names} can't be traced back to a fresh coinage"
+  var message = if as_of is some(date) { "as of {date}, " } else { "" }
+  message += "no tree keeps the evidence: {names} can't be traced back to a fresh coinage"
+  for (child, parent) in accepted.cut_links(lost, words.size) {
+    source = left_out[parent - words.size]
+    message += "; \"{words[child].text}\" is attested from \"{source.text}\", which is left out"
+  }
+
   fail Failure { exit_code: 1, message }
 }
 
 // This is the report on the evidence tree, for the rows that were read from the file.
 spec fn is_evidence_report(text: Str, file: cli.File, both: Comparison) -> Bool {
   any read_findings(named, _) returned rows {
-    named == file and any accept_evidence(offered, _) returned accepted {
+    named == file and any accept_evidence(offered, _, _, _) returned accepted {
       offered == rows and any revision.revise(base, kept) returned revised {
         base == both and kept == accepted and any report.render_revision(drawn) returned drawing {
           drawn == revised and drawing == text
@@ -137,7 +149,7 @@ fn run(options: Options) {
   claim read_spellings.calls.size <= 1
 
   // Whether a tree keeps the evidence is only asked of the spellings that stay.
-  claim before accept_evidence(_, words) {
+  claim before accept_evidence(_, words, _, _) {
     any read_spellings(_) returned listed { words == cutoff.trimmed(listed, options.as_of) }
   }
 
@@ -153,7 +165,7 @@ fn run(options: Options) {
   accepted: Evidence? = if options.evidence is some(file) {
     // The rows are checked against the whole list. Those that stay come first, so that they're
     // numbered as in the trees. A parent that's left out is then an origin that no tree can have.
-    accept_evidence(read_findings(file, staying + left_out), staying)
+    accept_evidence(read_findings(file, staying + left_out), staying, left_out, options.as_of)
   } else {
     none
   }
