@@ -723,3 +723,45 @@ test "empty rows count as lines, and a row with only a note isn't empty" with sc
       == refusal(1, "in the evidence: line 4: the spelling isn't in the list")
   })
 }
+
+test "direction marks aren't part of a spelling or a date" with scenarios {
+  stdout = """
+    Old tree, attached in date order: costs 12
+    חחח      1998 to 2000  7  fresh coinage
+    ├─ חחחח  2001 to 2003  2
+    └─ חח    2002 to 2004  3
+
+    New tree, the cheapest: costs 12, which is the same
+    חחח      1998 to 2000  7  fresh coinage
+    ├─ חחחח  2001 to 2003  2
+    └─ חח    2002 to 2004  3
+
+    Evidence tree: costs 15, which is 3 more than the new tree
+    חחח       1998 to 2000  7  fresh coinage
+    └─ חחחח   2001 to 2003  2
+       └─ חח  2002 to 2004  6  (attested)
+
+    Changed: "חח" is from "חחחח", not from "חחח".
+
+    """
+
+  list = """
+    spelling,earliest,latest
+    חחח\u{200f},1998,2000\u{200e}
+    \u{202b}חחחח\u{202c},2001,2003
+    חח \u{200f},2002,2004
+
+    """
+
+  with_tool(() => {
+    expect run_with_evidence(list, "\u{2067}חח\u{2069},from,חחחח\n") == CommandResult { stdout }
+  })
+}
+
+test "a direction mark doesn't make a different spelling" with scenarios {
+  with_tool(() => {
+    list = "{header}lol\u{200e},1990,2000\nlool,1995,2005\nlol,1991,1999\n"
+    expect run_command("", input: list)
+      == refusal(1, "line 4: the spelling is already on an earlier line")
+  })
+}
