@@ -181,3 +181,62 @@ test "empty rows change nothing but line numbers" {
 test "a file of nothing but empty rows has no header" {
   expect spellings.parse(each(",,", ",,\n \n\"\"\n")) fails BadHeader { .. }
 }
+
+const direction_marks: List<Text> = [
+  "\u{61c}",
+  "\u{200e}",
+  "\u{200f}",
+  "\u{202a}",
+  "\u{202b}",
+  "\u{202c}",
+  "\u{202d}",
+  "\u{202e}",
+  "\u{2066}",
+  "\u{2067}",
+  "\u{2068}",
+  "\u{2069}",
+]
+
+test "direction marks change nothing, wherever they are" {
+  kind = each(Kind.all)
+  for seed in 0..1000 {
+    var rng = random.new(u64(seed)), rows = random_rows(edit rng, kind)
+    if rng.chance(0.2) { spoil(edit rows, rng.below(rows.size)) }
+
+    column = rng.below(rows[0].size)
+    for edit row in rows {
+      cell = row[column]
+      row[column] = if rng.chance(0.1) { `"` } else { pick(edit rng, [cell, " \"{cell}\" "]) }
+    }
+
+    rows.insert(rng.below(rows.size), random_empty_row(edit rng))
+    source = pick(edit rng, ["", "\u{feff}"]) + written(rows, pick(edit rng, ["\n", "\r\n"]))
+
+    var marked = ""
+    for char in source.chars {
+      while rng.chance(0.2) { marked += direction_marks[rng.below(direction_marks.size)] }
+      marked.push_char(char)
+    }
+
+    expect outcome(kind, marked + direction_marks[seed % 12]) == outcome(kind, source)
+  }
+}
+
+test "the marks' neighbors are still refused, or still make a different spelling" {
+  control = each("\u{1}", "\u{1b}", "\u{7f}", "\u{9f}", "\u{2028}", "\u{2029}")
+  expect outcome(:list, "{list_header}s{control}o,1990,1991,,")
+    == :refused("line 2: the spelling has a control character")
+
+  other = each(
+    "\u{61b}",
+    "\u{61d}",
+    "\u{200b}",
+    "\u{200c}",
+    "\u{200d}",
+    "\u{2010}",
+    "\u{202f}",
+    "\u{2065}",
+    "\u{206a}",
+  )
+  expect spellings.parse("{list_header}so,1990,1991,,\ns{other}o,1990,1991,,").size == 2
+}
