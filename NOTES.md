@@ -22,7 +22,7 @@ None.
     and the old module is asked nothing about a spelling that's left out.
 12. Whatever the date, every row of both files is checked against the whole list.
 13. A line that looks like a row is never silently joined to another that does.
-14. Adding empty rows between rows changes nothing but line numbers.
+14. Adding empty rows between rows, or direction marks anywhere, changes nothing but line numbers.
 
 ## Other rules
 - The old module is the stand-in, legacy/slang_tree.py. It prices a fresh coinage too, and every tree
@@ -32,10 +32,10 @@ None.
   aren't broken to avoid it.
 - An equally cheap alternative is another parent, or a fresh coinage, that the spelling has in some
   whole tree of the same total cost. For the evidence tree, that tree has to keep the evidence too.
-- Capitals make a different spelling, and so does an invisible character. Spaces around a cell, and
-  how an accent is encoded, don't.
-- A spelling that's blank, is listed twice or has a control character is refused. One that has
-  nothing but invisible characters, such as a zero-width space, is blank.
+- Capitals make a different spelling, and so does an invisible character. Direction marks, spaces
+  around a cell, and how an accent is encoded, don't.
+- A spelling that's blank, is listed twice or has a control character other than a direction mark is
+  refused. One that has nothing but invisible characters, such as a zero-width space, is blank.
 - Columns are found by name, in any order and any case, and other columns are ignored. Only the
   three that are needed have to have unique names. Every row has as many cells as the header,
   unless it's empty.

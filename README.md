@@ -52,7 +52,9 @@ date is a year, a month or a day: `2009`, `2009-03` or `2009-03-14`. Python pric
 link, so 300 spellings take a few seconds, and 1,500 about two minutes.
 
 In this file and the evidence, a row whose cells are all blank is skipped, even before the header. It
-still counts in line numbers.
+still counts in line numbers. Both files are read as if their direction marks, which often come with
+pasted Hebrew or Arabic, had been deleted. Those are U+061C, U+200E, U+200F, U+202A to U+202E, and
+U+2066 to U+2069.
 
 The exit code is 1 for a mistake in the list or the evidence, or for evidence that no tree keeps, 2
 for a wrong option or a file that can't be read, 3 if output was lost, and 4 if the old module
@@ -213,7 +215,8 @@ and its tree has to be valid.
   file is refused, even at a date that leaves it out, on examples.
 - That rows joined by ditto marks are refused with their first line, and that other notes of several
   lines change nothing, on thousands of random files of both kinds.
-- That empty rows change nothing but line numbers, on 2,000 random files.
+- That empty rows change nothing but line numbers, and direction marks nothing at all, on 2,000
+  random files each.
 - That the date of `--as-of` is read as its last day, and that a bad date or a repeated option is
   refused, on examples.
 - That `--as-of` prints what copies of the two files would, with the rows that name a later spelling

@@ -28,7 +28,9 @@ pub fn each_row<E>(
   looks_like_row: fn([Str]) -> Bool,
   handle: fn(Size, [Str]) fails E,
 ) {
-  strict = csv.repair(source, ',', csv.Leniency { trim_around_quotes: true })
+  // The marks go first, since one may be anywhere, even between a comma and a quote.
+  unmarked = unicode.split_where(source, is_direction_mark).join("")
+  strict = csv.repair(unmarked, ',', csv.Leniency { trim_around_quotes: true })
   var reader = csv.reader(strict, ',')
   if not next_row(edit reader) { fail BadHeader { columns: wanted } }
   names = reader.row.map(name => unicode.trim(name).lower_ascii())
@@ -37,11 +39,15 @@ pub fn each_row<E>(
   })
 
   if joins_rows(reader.row, columns, looks_like_row) { fail JoinedRows { line: reader.line } }
-  while next_separate_row(edit reader, source, columns, looks_like_row) {
+  while next_separate_row(edit reader, strict, columns, looks_like_row) {
     line = reader.line
     if reader.row.size != names.size { fail csv.ParseError { line, kind: :wrong_cell_count } }
     handle(line, columns.map(column => unicode.trim(reader.row[column])))
   }
+}
+
+fn is_direction_mark(char: Char) -> Bool {
+  char is '\u{61c}' | '\u{200e}' | '\u{200f}' | '\u{202a}'..='\u{202e}' | '\u{2066}'..='\u{2069}'
 }
 
 // Skips any rows whose cells are all blank, which is how a spreadsheet saves an empty one.
