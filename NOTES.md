@@ -26,8 +26,8 @@ None.
 
 ## Other rules
 - The old module is the stand-in, legacy/slang_tree.py. It prices a fresh coinage too, and every tree
-  pays that price. It runs in a sandbox, with no network and only the files in requirements.txt, and
-  isn't called on the thread that imported it.
+  pays that price. It runs in a sandbox, with no network, none of the user's own environment
+  variables and only the files in requirements.txt, and isn't called on the thread that imported it.
 - A grandparent may be definitely later than its grandchild. That gets only a caution, and ties
   aren't broken to avoid it.
 - An equally cheap alternative is another parent, or a fresh coinage, that the spelling has in some

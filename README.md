@@ -6,7 +6,7 @@ keeps those prices, finds a minimum spanning arborescence, and prints both trees
 researcher's evidence, it adds a third: the cheapest tree that keeps it.
 
 The old module wasn't supplied, so **legacy/slang_tree.py is a stand-in with invented prices.** To
-use the real one, name it in requirements.txt, call it from src/old_module.py, and build again.
+use the real one, see [Putting in the real module](#putting-in-the-real-module).
 
 ## Running it
 
@@ -147,6 +147,35 @@ With `--as-of`, that refusal always begins with the date as it was given. For ea
 names, it adds each attested parent that's left out and isn't also ruled out, in the list's order:
 
     as of 2001, no tree keeps the evidence: "plzzz" can't be traced back to a fresh coinage; "plzzz" is attested from "plzz", which is left out
+
+## Putting in the real module
+
+1. Name it on the `# files:` line of requirements.txt, and call it from src/old_module.py.
+2. Keep its settings, as below.
+3. Build again.
+4. Check a price that depends on each setting against what the module gives by itself.
+
+**The module runs in a sandbox, where it sees neither a settings file beside it nor your environment
+variables.** If those are optional, it uses its default prices without a word, and the exit code is 0.
+
+**To keep a settings file,** list it in requirements.txt too:
+
+    # files: legacy/slang_tree.py legacy/prices.ini
+
+That isn't enough if the module opens it by a relative name, as in `settings.read("prices.ini")`.
+Have it look beside itself:
+
+    import pathlib
+    settings.read(pathlib.Path(__file__).with_name("prices.ini"))
+
+**To keep an environment variable,** set it in src/old_module.py, above the `try` that imports the
+module:
+
+    import os
+    os.environ["SLANG_COINAGE"] = "20"
+
+The build copies both, so build again whenever a setting changes. Each way was tried on a copy of the
+stand-in that took its `COINAGE` of 20 from there, and coining "please" then cost 26 instead of 10.
 
 ## What's proved, checked and tested
 

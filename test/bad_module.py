@@ -102,9 +102,23 @@ def test_a_tree_of_other_words_is_refused():
     expect_refusal(run(attach="{'sooo': None, 'so': 'zo'}"), "KeyError: 'zo'")
 
 
+def test_settings_are_seen_only_as_the_readme_says():
+    for folder in [pathlib.Path("."), module.parent]:
+        (folder / "prices.ini").write_text("[prices]\ncoinage = 20\n")
+    os.environ["SLANG_COINAGE"] = "20"
+    reading = "import configparser, os, pathlib; settings = configparser.ConfigParser(); settings.read({})"
+    relative = reading.format("'prices.ini'")
+    beside = reading.format("pathlib.Path(__file__).with_name('prices.ini')")
+    from_file = "settings.getint('prices', 'coinage', fallback=9)"
+    expect_old_cost(run(from_file, on_import=relative), 11)
+    expect_old_cost(run(from_file, on_import=beside), 22)
+    expect_old_cost(run("int(os.environ.get('SLANG_COINAGE', 9))", on_import="import os"), 11)
+
+
 test_a_whole_price_is_accepted_whatever_its_type()
 test_any_other_price_is_refused()
 test_an_exception_is_reported()
 test_giving_up_by_exiting_is_reported()
 test_any_exception_at_any_point_is_reported()
 test_a_tree_of_other_words_is_refused()
+test_settings_are_seen_only_as_the_readme_says()
