@@ -40,8 +40,8 @@ None.
   three that are needed have to have unique names. Every row has as many cells as the header,
   unless it's empty.
 - A row is empty if all of its cells are blank, as a spelling can be, even those in ignored columns.
-- The rule about ditto marks covers the header's row too. It comes before any other mistake in a row,
-  and also applies to the lines that a row has run over when its quotes turn out to be wrong.
+- The rule about ditto marks covers the header's row too. It comes before any other mistake in a row.
+  Where a misplaced quote keeps a row from being read, it judges the row's lines up to that quote's.
 - A year has four digits, from 0001 to 9999.
 - Of several cheapest trees, the new tree keeps as many of the old tree's links as any, and the
   evidence tree as many of the new tree's.

@@ -1,5 +1,7 @@
 # Reviews
 
+The owner has answered the four questions below. README.md and NOTES.md say what holds now.
+
 ## 2027-01-08, after `--as-of`
 
 **No bug was found.** Everything below was run on the built program.

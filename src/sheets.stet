@@ -59,6 +59,7 @@ fn next_row(edit reader: csv.Reader) -> Bool {
   false
 }
 
+// Like `next_row`, but refuses a row that joins lines which look like separate ones.
 fn next_separate_row(
   edit reader: csv.Reader,
   source: Str,
