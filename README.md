@@ -43,12 +43,13 @@ please             1985 to 1990     10  fresh coinage
 * An equally cheap tree has this link instead. Others may have to change with it.
 ```
 
-Each line has a spelling, its dates and the price of its link. A parent may not be *definitely later*
-than its child, which means that its range begins after the child's has ended. A more distant
-ancestor can be, and then a caution follows the new tree.
+Each line has a spelling, its dates and the price of its link. The old module prices a fresh coinage
+too. A parent may not be *definitely later* than its child, which means that its range begins after
+the child's has ended. A more distant ancestor can be, and then a caution follows the new tree.
 
-The input is a CSV file, or standard input, with the columns `spelling`, `earliest` and `latest`. A
-date is a year, a month or a day: `2009`, `2009-03` or `2009-03-14`. Python prices every possible
+The input is a CSV file with the columns `spelling`, `earliest` and `latest`. With `-` or no file, it's
+read from standard input, but the evidence is always a named file. Giving an option twice is wrong,
+even with the same value. A date is a year, a month or a day: `2009`, `2009-03` or `2009-03-14`. Python prices every possible
 link, so 300 spellings take a few seconds, and 1,500 about two minutes.
 
 In this file and the evidence, a row whose cells are all blank is skipped, even before the header. It
