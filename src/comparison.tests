@@ -1,9 +1,6 @@
+import ./helpers { compare_rows }
 import ./model { RandomModule, all_cheapest, random_spellings }
 import ./prices { Price, Row }
-
-fn compare_rows(rows: Str) -> Comparison {
-  compare(spellings.parse("spelling,earliest,latest\n{rows}"))
-}
 
 test "overlapping ranges let the new tree reverse the old one's order" {
   both = compare_rows("sooo,2000,2004\nso,2002,2006")

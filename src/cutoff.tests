@@ -1,4 +1,5 @@
 import cli
+import ./helpers { parse_list }
 
 data Arguments { as_of: Cutoff }
 
@@ -27,7 +28,7 @@ test "anything but a year, a month or a day is refused" {
 // Those that stay, and those that are left out.
 fn names(as_of: Cutoff?) -> (Text, Text) {
   rows = "d,2001-07,2002\nc,2001-06-30,9999\nb,2002,2002\na,2001,2001"
-  parts = split(spellings.parse("spelling,earliest,latest\n{rows}"), as_of)
+  parts = split(parse_list(rows), as_of)
   (parts.staying.map(word => word.text).join(""), parts.left_out.map(word => word.text).join(""))
 }
 

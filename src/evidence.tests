@@ -1,13 +1,12 @@
+import ./helpers { parse_evidence, parse_list }
 import ./model { all_cheapest, keeping, random_findings, random_spellings }
 import ./prices { Prices, Row }
 
 fn words() -> List<Spelling> {
-  spellings.parse("spelling,earliest,latest\nd,2003,2003\nc,2001,2002\nb,2001,2002\na,2000,2000")
+  parse_list("d,2003,2003\nc,2001,2002\nb,2001,2002\na,2000,2000")
 }
 
-fn evidence(rows: Str) -> Evidence {
-  Evidence.of(findings.parse("spelling,finding,parent\n{rows}", words()))
-}
+fn evidence(rows: Str) -> Evidence { Evidence.of(parse_evidence(rows, words())) }
 
 fn origins_of_d(rows: Str) -> List<Origin> {
   origins: List<Origin> = [:coinage, :parent(1), :parent(2), :parent(3)]

@@ -1,15 +1,15 @@
 import csv
+import ./helpers { parse_evidence, parse_list }
 
 fn words() -> List<Spelling> {
-  spellings.parse("""
-    spelling,earliest,latest
+  parse_list("""
     so,2000,2003-06-15
     soo,2003-06-15,2005
     "o, l\u{e9}",2003-06-16,2005
     """)
 }
 
-fn parse_rows(rows: Str) -> List<Finding> { parse("spelling,finding,parent\n{rows}", words()) }
+fn parse_rows(rows: Str) -> List<Finding> { parse_evidence(rows, words()) }
 
 test "each kind of finding is read, whatever its capitals" {
   expect parse_rows("soo,From,so\nso,NOT FROM,soo\nso,coined,\nsoo,not Coined,") == [

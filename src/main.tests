@@ -1,10 +1,10 @@
 // These tests run the real main on a simulated machine.
 import server/scenarios { CommandResult, run_command, start_command, write_file }
+import ./helpers { evidence_header, list_header }
 import ./model { RandomModule, random_findings, random_spellings }
 import ./old_module { OldModule }
 
-const header = "spelling,earliest,latest\n"
-const words = "{header}sooo,2000,2004\nso,2002,2006\n"
+const words = "{list_header}sooo,2000,2004\nso,2002,2006\n"
 
 const both_trees = """
   Old tree, attached in date order: costs 12
@@ -37,12 +37,12 @@ test "spellings are read from a file or from standard input" with scenarios {
 test "bad input is reported, and nothing is printed" with scenarios {
   with_tool(() => {
     expect run_command("x") == refusal(2, `"x": no such file or folder`)
-    expect run_command("", input: "{header}so,2005,2003")
+    expect run_command("", input: "{list_header}so,2005,2003")
       == refusal(1, "line 2: earliest is after latest")
     expect run_command("", input: "so,2003,2005")
       == refusal(1, "the first line has to name the columns spelling, earliest and latest")
 
-    write_file("latin1.csv", concat([header, "ol", [0xe9], ",2003,2005"]))
+    write_file("latin1.csv", concat([list_header, "ol", [0xe9], ",2003,2005"]))
     expect run_command("latin1.csv") == refusal(1, "the input isn't UTF-8")
   })
 }
@@ -72,8 +72,6 @@ test "a reader that goes away ends the tool with 141" with scenarios {
     expect process.wait_for_exit(1m) == 141
   })
 }
-
-const evidence_header = "spelling,finding,parent\n"
 
 const please = """
   spelling,earliest,latest
@@ -303,7 +301,7 @@ test "a mistake in the evidence says that it's there" with scenarios {
 
 test "a mistake in the list comes before one in the evidence" with scenarios {
   with_tool(() => {
-    expect run_with_evidence("{header}so,2005,2003", "zo,coined,")
+    expect run_with_evidence("{list_header}so,2005,2003", "zo,coined,")
       == refusal(1, "line 2: earliest is after latest")
   })
 }
@@ -388,7 +386,7 @@ test "a month includes its last day, and not the next" with scenarios {
     """
 
   with_tool(() => {
-    list = "{header}yeeeet,2014-03-01,2015\nyeet,2014-01,2014-02\nyeeet,2014-02-28,2014-06\n"
+    list = "{list_header}yeeeet,2014-03-01,2015\nyeet,2014-01,2014-02\nyeeet,2014-02-28,2014-06\n"
     expect run_command("--as-of 2014-02", input: list) == CommandResult { stdout }
   })
 }
@@ -396,7 +394,7 @@ test "a month includes its last day, and not the next" with scenarios {
 test "a date before every spelling gives what an empty list does" with scenarios {
   with_tool(() => {
     expect run_as_of("1984-12-31") == CommandResult { stdout: empty_trees }
-    expect run_as_of("1984-12-31", rows: "plx,from,plz") == run_with_evidence(header, "")
+    expect run_as_of("1984-12-31", rows: "plx,from,plz") == run_with_evidence(list_header, "")
   })
 }
 
@@ -524,7 +522,7 @@ test "only the spellings that stay are traced, and only through each other" with
 }
 
 fn list_text(listed: [Spelling]) -> Text {
-  header
+  list_header
     + listed
       .map(word => {
         (earliest, latest) = word.dates.cut_text(" to ")
@@ -707,7 +705,7 @@ test "a spreadsheet's empty rows are skipped" with scenarios {
     """
 
   with_tool(() => {
-    list = ",,\n{header}please,1985,1990\n,,\npls,1992,1998\n  \nplz,1994,1999\n, ,,,\n"
+    list = ",,\n{list_header}please,1985,1990\n,,\npls,1992,1998\n  \nplz,1994,1999\n, ,,,\n"
     expect run_with_evidence(list, ",,\nplz,not from,pls\n\"\",\"\",\"\"\n")
       == CommandResult { stdout }
   })
@@ -760,7 +758,7 @@ test "direction marks aren't part of a spelling or a date" with scenarios {
 
 test "a direction mark doesn't make a different spelling" with scenarios {
   with_tool(() => {
-    list = "{header}lol\u{200e},1990,2000\nlool,1995,2005\nlol,1991,1999\n"
+    list = "{list_header}lol\u{200e},1990,2000\nlool,1995,2005\nlol,1991,1999\n"
     expect run_command("", input: list)
       == refusal(1, "line 4: the spelling is already on an earlier line")
   })

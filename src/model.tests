@@ -1,6 +1,7 @@
 // A slow, plain model for the tests, which tries every way to give each spelling an origin.
 import random
 import ./findings { Finding }
+import ./helpers { parse_list }
 import ./old_module { OldModule }
 import ./prices { Price, Prices, Row }
 import ./spellings { Spelling }
@@ -97,13 +98,13 @@ pub fn count_shared(origins: [Origin], preferred: [Origin]) -> Int {
 pub fn random_spellings(seed: u64, count: Size) -> List<Spelling> {
   var rng = random.new(seed), letters = "abcdefghijkl".char_list()
   rng.shuffle(edit letters)
-  var source = "spelling,earliest,latest\n"
+  var rows = ""
   for letter in letters[..count] {
     (one, other) = (2000 + rng.below(5), 2000 + rng.below(5))
-    source += "{letter},{min(one, other)},{max(one, other)}\n"
+    rows += "{letter},{min(one, other)},{max(one, other)}\n"
   }
 
-  spellings.parse(source)
+  parse_list(rows)
 }
 
 // Good rows of evidence, which often repeat, disagree or leave no tree.

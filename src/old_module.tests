@@ -1,9 +1,7 @@
 // These tests call the real Python module.
-import ./spellings
+import ./helpers { parse_list }
 
-fn attach(rows: Str) -> List<Size?> {
-  OldModule.attach_in_date_order(spellings.parse("spelling,earliest,latest\n{rows}"))
-}
+fn attach(rows: Str) -> List<Size?> { OldModule.attach_in_date_order(parse_list(rows)) }
 
 test "each kind of change has its price" {
   expect OldModule.change_price("so", "soooo") == 3

@@ -1,8 +1,7 @@
+import ./helpers { parse_list }
 import ./trees { Origin, Tree }
 
-fn price_rows(rows: Str) -> Prices {
-  price_links(spellings.parse("spelling,earliest,latest\n{rows}"))
-}
+fn price_rows(rows: Str) -> Prices { price_links(parse_list(rows)) }
 
 fn tree(origins: [Origin]) -> Tree { Tree.of(origins) else panic("it's a tree") }
 

@@ -1,11 +1,9 @@
 import ./findings { Finding }
+import ./helpers { compare_rows, revise_rows }
 import ./model { RandomModule, random_findings, random_spellings }
 import ./old_module { OldModule }
-import ./spellings
 
-fn render_rows(rows: Str) -> Text {
-  render(comparison.compare(spellings.parse("spelling,earliest,latest\n{rows}")))
-}
+fn render_rows(rows: Str) -> Text { render(compare_rows(rows)) }
 
 test "families are drawn in date order" {
   rows = "very,2005,2005\nsoooo,2004,2004\nzoo,2003,2003\nzo,2002,2002\nsoo,2001,2001\nso,2000,2000"
@@ -93,11 +91,7 @@ test "siblings are in order of their earliest dates, then their latest, then as 
     """)
 }
 
-fn render_evidence(listed: Str, found: Str) -> Text {
-  words = spellings.parse("spelling,earliest,latest\n{listed}")
-  rows = findings.parse("spelling,finding,parent\n{found}", words)
-  render_revision(revision.revise(comparison.compare(words), Evidence.of(rows)))
-}
+fn render_evidence(listed: Str, found: Str) -> Text { render_revision(revise_rows(listed, found)) }
 
 test "an attested link says so, between its coinage and its alternatives" {
   expect render_evidence("pls,2000,2001\nplz,2001,2001", "pls,coined,\npls,from,plz") == """

@@ -1,15 +1,8 @@
+import ./helpers { revise_rows }
 import ./model {
   RandomModule, all_cheapest, count_shared, keeping, random_findings, random_spellings,
 }
 import ./old_module { OldModule }
-import ./spellings
-import ./findings
-
-fn revise_rows(listed: Str, found: Str) -> Revision {
-  words = spellings.parse("spelling,earliest,latest\n{listed}")
-  rows = findings.parse("spelling,finding,parent\n{found}", words)
-  revise(comparison.compare(words), Evidence.of(rows))
-}
 
 test "an attested link turns its parent's link around" {
   revised = revise_rows("so,2000,2005\nsooo,2000,2005", "so,from,sooo")

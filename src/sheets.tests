@@ -1,6 +1,7 @@
 // These tests try the shared rules on both kinds of file, through their own readers.
 import random
 import ./findings
+import ./helpers { parse_list, pick }
 import ./spellings
 
 type Kind = list | evidence
@@ -11,15 +12,12 @@ type Outcome = rows(Text) | refused(Text)
 const names: List<Text> = ["so", "soo", "zo", "חחח", "olé", "1999"]
 
 fn outcome(kind: Kind, source: Str) -> Outcome {
-  words =
-    spellings.parse("spelling,earliest,latest\n{names.map(name => "{name},2000,2000\n").join("")}")
+  words = parse_list(names.map(name => "{name},2000,2000\n").join(""))
   match kind {
     :list => :rows("{spellings.parse(source) catch e { return :refused("{e}") }}")
     :evidence => :rows("{findings.parse(source, words) catch e { return :refused("{e}") }}")
   }
 }
-
-fn pick(edit rng: random.Rng, choices: [Str]) -> Text { choices[rng.below(choices.size)] }
 
 // A header and good rows, with the columns in any order. One or two are named "note".
 fn random_rows(edit rng: random.Rng, kind: Kind) -> List<List<Text>> {
@@ -102,13 +100,13 @@ fn is_joined(kind: Kind, source: Str, line: Size = 2) -> Bool {
   outcome(kind, source) == :refused("{JoinedRows { line }}")
 }
 
-const list_header = "spelling,earliest,latest,note,source\n"
+const wide_header = "spelling,earliest,latest,note,source\n"
 
 test "a line looks like a row of the list by its two dates alone" {
-  row = "{list_header}so,1990,1991,,\"see\n"
+  row = "{wide_header}so,1990,1991,,\"see\n"
   expect is_joined(:list, "{row}{each(",2005,1990", `x, ""1990"" ,1991-02-03,,,,`)}\"")
   expect outcome(:list, "{row}{each("x,1990", "x,1990,1991s", "x,0000,1991", "1990,1991,x")}\"")
-    == outcome(:list, "{list_header}so,1990,1991,,")
+    == outcome(:list, "{wide_header}so,1990,1991,,")
 }
 
 test "a line looks like a row of the evidence by its finding alone" {
@@ -126,14 +124,14 @@ test "ditto marks are blamed before whatever else they make wrong with the row" 
     "so,1992,1991,,\"\nsoo,1990,1991,,\"\n\"open",
   )
 
-  expect is_joined(:list, "{list_header}\n{rows}", line: 3)
+  expect is_joined(:list, "{wide_header}\n{rows}", line: 3)
 }
 
 test "a row that's bad by itself isn't put down to ditto marks" {
   dittos = "soo,1990,1991,,\"\nzo,1990,1991,,\""
-  expect outcome(:list, "{list_header}so,1992,1991,,\n{dittos}")
+  expect outcome(:list, "{wide_header}so,1992,1991,,\n{dittos}")
     == :refused("line 2: earliest is after latest")
-  source = "{list_header}so,1990,1991,,\nzo,1990,1991,,\"a\"b\n{dittos}"
+  source = "{wide_header}so,1990,1991,,\nzo,1990,1991,,\"a\"b\n{dittos}"
   expect spellings.parse(source) fails csv.ParseError { line: 3, kind: :text_after_quote }
 }
 
@@ -141,7 +139,7 @@ test "a row that's bad by itself isn't put down to ditto marks" {
 test "ditto marks aren't noticed unless two of their lines look like rows" {
   rows = each("so,1990,1991,,\"\nsoo,1990s,1991,,\"", "\"o, rly\",1990,1991,,\"\nsoo,1990,1991,,\"")
 
-  expect spellings.parse("{list_header}{rows}").size == 1
+  expect spellings.parse("{wide_header}{rows}").size == 1
 }
 
 fn random_empty_row(edit rng: random.Rng) -> List<Text> {
@@ -224,7 +222,7 @@ test "direction marks change nothing, wherever they are" {
 
 test "the marks' neighbors are still refused, or still make a different spelling" {
   control = each("\u{1}", "\u{1b}", "\u{7f}", "\u{9f}", "\u{2028}", "\u{2029}")
-  expect outcome(:list, "{list_header}s{control}o,1990,1991,,")
+  expect outcome(:list, "{wide_header}s{control}o,1990,1991,,")
     == :refused("line 2: the spelling has a control character")
 
   other = each(
@@ -238,5 +236,5 @@ test "the marks' neighbors are still refused, or still make a different spelling
     "\u{2065}",
     "\u{206a}",
   )
-  expect spellings.parse("{list_header}so,1990,1991,,\ns{other}o,1990,1991,,").size == 2
+  expect spellings.parse("{wide_header}so,1990,1991,,\ns{other}o,1990,1991,,").size == 2
 }

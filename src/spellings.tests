@@ -1,10 +1,9 @@
 import csv
 import random
-
-fn parse_rows(rows: Str) -> List<Spelling> { parse("spelling,earliest,latest\n{rows}") }
+import ./helpers { parse_list, pick }
 
 fn days(row: Str) -> Text {
-  period = parse_rows(row)[0].first_seen
+  period = parse_list(row)[0].first_seen
   "{period.earliest} {period.latest}"
 }
 
@@ -40,41 +39,41 @@ test "a range runs from the first day of its earliest date to the last day of it
 }
 
 test "a range is kept as it was written" {
-  spellings = parse_rows("so,2003,2003\nsoo,2003,2005-06")
+  spellings = parse_list("so,2003,2003\nsoo,2003,2005-06")
   expect spellings.map(spelling => spelling.dates) == ["2003", "2003 to 2005-06"]
 }
 
 test "a spreadsheet's export is read" {
   spellings =
     parse("\u{feff}Source, Latest,Earliest,Spelling\r\nforum, 2005 ,2003,\" o, rly \"\r\n\r\n")
-  expect spellings == parse_rows(`"o, rly",2003,2005`)
+  expect spellings == parse_list(`"o, rly",2003,2005`)
 }
 
 test "capitals make a different spelling, but an accent's encoding doesn't" {
-  expect parse_rows("lol,2003,2003\nLOL,2003,2003").size == 2
-  expect parse_rows("ol\u{e9},2003,2003\nole\u{301},2004,2004") fails BadRow {
+  expect parse_list("lol,2003,2003\nLOL,2003,2003").size == 2
+  expect parse_list("ol\u{e9},2003,2003\nole\u{301},2004,2004") fails BadRow {
     line: 3,
     problem: :repeated,
   }
 }
 
 test "a bad row is refused" {
-  expect parse_rows(" ,2003,2004") fails BadRow { line: 2, problem: :blank }
-  expect parse_rows("\"s\no\",2003,2004") fails BadRow { line: 2, problem: :unprintable }
-  expect parse_rows("so,2004,2003-12-31") fails BadRow { line: 2, problem: :backward }
-  expect parse_rows("so,2004") fails csv.ParseError { line: 2, .. }
-  expect parse_rows("1,2000,2003,2004") fails csv.ParseError { line: 2, kind: :wrong_cell_count }
+  expect parse_list(" ,2003,2004") fails BadRow { line: 2, problem: :blank }
+  expect parse_list("\"s\no\",2003,2004") fails BadRow { line: 2, problem: :unprintable }
+  expect parse_list("so,2004,2003-12-31") fails BadRow { line: 2, problem: :backward }
+  expect parse_list("so,2004") fails csv.ParseError { line: 2, .. }
+  expect parse_list("1,2000,2003,2004") fails csv.ParseError { line: 2, kind: :wrong_cell_count }
 }
 
 test "a spelling of nothing but invisible characters is blank" {
   text = each("\u{200b}", "\u{feff}", "\u{ad}", "\u{3164}", "\u{200d} \u{fe0f}")
-  expect parse_rows("{text},2003,2004") fails BadRow { line: 2, problem: :blank }
+  expect parse_list("{text},2003,2004") fails BadRow { line: 2, problem: :blank }
 }
 
 test "a bad date is refused" {
   date = each("", "03", "0000", "0000-12-31", "-2003", "2003-13", "2003-02-29", "20030", "1990s")
-  expect parse_rows("so,{date},2004") fails BadRow { line: 2, problem: :bad_earliest }
-  expect parse_rows("so,1980,{date}") fails BadRow { line: 2, problem: :bad_latest }
+  expect parse_list("so,{date},2004") fails BadRow { line: 2, problem: :bad_earliest }
+  expect parse_list("so,1980,{date}") fails BadRow { line: 2, problem: :bad_latest }
 }
 
 test "the header is required" {
@@ -83,7 +82,7 @@ test "the header is required" {
 
 test "columns that are ignored may share a name" {
   header = "spelling,earliest,source,latest,{each("source", "Source")}"
-  expect parse("{header}\nso,2003,forum,2005,blog") == parse_rows("so,2003,2005")
+  expect parse("{header}\nso,2003,forum,2005,blog") == parse_list("so,2003,2005")
 }
 
 test "a column that's needed may not be named twice" {
@@ -101,7 +100,7 @@ test "spaces around a quoted cell, or a column's name, are ignored" {
     "spelling\u{a0},earliest,latest\n\"o, rly\",2003,2005",
   )
 
-  expect parse(source) == parse_rows(`"o, rly",2003,2005`)
+  expect parse(source) == parse_list(`"o, rly",2003,2005`)
 }
 
 test "a quote that's left open doesn't swallow the rows below it" {
@@ -129,8 +128,6 @@ fn random_date(edit rng: random.Rng) -> (Text, Period) {
 }
 
 fn real_day(text: Str) -> Date { Date.parse(text) else panic("the day exists") }
-
-fn pick(edit rng: random.Rng, choices: [Str]) -> Text { choices[rng.below(choices.size)] }
 
 fn random_sheet(edit rng: random.Rng) -> Sheet {
   header: List<Text> = [
