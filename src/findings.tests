@@ -1,4 +1,3 @@
-import csv
 import ./helpers { parse_evidence, parse_list }
 
 fn words() -> List<Spelling> {
@@ -25,21 +24,10 @@ test "rows may repeat or disagree, and there may be none" {
   expect parse_rows("").is_empty()
 }
 
-test "the file is read by the list's rules" {
-  source = "\u{feff}Parent,note, FINDING,Spelling\u{a0},Note\r\n\r\n so ,a, from , \"soo\" ,b\r\n"
-  expect parse(source, words()) == parse_rows("soo,from,so")
+test "spellings and blank parents are read by the list's rules" {
   expect parse_rows("\"o, le\u{301}\",from,so")[0].spelling == 2
   expect parse_rows("soo,from,\"o, le\u{301}\"")[0].origin == :parent(2)
   expect parse_rows("so,coined,{each(" ", "\u{200b}")}") == parse_rows("so,coined,")
-}
-
-test "a file that breaks the list's rules is refused" {
-  expect parse(each("", "soo,from,so", "spelling,finding"), words()) fails sheets.BadHeader { .. }
-  expect parse_rows("so,coined") fails csv.ParseError { line: 2, kind: :wrong_cell_count }
-  expect parse("spelling,finding,parent,Parent", words()) fails csv.ParseError {
-    line: 1,
-    kind: :duplicate_column,
-  }
 }
 
 fn refusal(rows: Str) -> BadRow? {
@@ -73,13 +61,5 @@ test "a parent that's later by one day can be ruled out, but not attested" {
   expect parse_rows("so,not from,{later}\nso,from,{later}") fails BadRow {
     line: 3,
     problem: :later_parent,
-  }
-}
-
-test "the first bad row is named by its line in the file" {
-  rows = "so,coined,,\"two\nlines\"\n\nsoo,maybe,so,\nzo,coined,,\nshort\n\"open"
-  expect parse("spelling,finding,parent,note\n{rows}", words()) fails BadRow {
-    line: 5,
-    problem: :unknown_finding,
   }
 }

@@ -1,7 +1,7 @@
 // These tests try the shared rules on both kinds of file, through their own readers.
 import random
 import ./findings
-import ./helpers { parse_list, pick }
+import ./helpers { parse_evidence, parse_list, pick }
 import ./spellings
 
 type Kind = list | evidence
@@ -11,11 +11,16 @@ type Outcome = rows(Text) | refused(Text)
 
 const names: List<Text> = ["so", "soo", "zo", "חחח", "olé", "1999"]
 
+const wide_header = "spelling,earliest,latest,note,source\n"
+
+fn words() -> List<spellings.Spelling> {
+  parse_list(names.map(name => "{name},2000,2000\n").join(""))
+}
+
 fn outcome(kind: Kind, source: Str) -> Outcome {
-  words = parse_list(names.map(name => "{name},2000,2000\n").join(""))
   match kind {
     :list => :rows("{spellings.parse(source) catch e { return :refused("{e}") }}")
-    :evidence => :rows("{findings.parse(source, words) catch e { return :refused("{e}") }}")
+    :evidence => :rows("{findings.parse(source, words()) catch e { return :refused("{e}") }}")
   }
 }
 
@@ -53,6 +58,107 @@ fn written(rows: [List<Text>], ending: Str = "\n") -> Text {
 }
 
 fn note_column(rows: [List<Text>]) -> Size { rows[0].find("note") else panic("there's a note") }
+
+// Writes the rows as CSV, with the columns in any order.
+pub fn random_csv(edit rng: random.Rng, rows: [List<Text>]) -> Text {
+  var order = List.filled_by(rows[0].size, column => column)
+  rng.shuffle(edit order)
+
+  var source = pick(edit rng, ["", "\u{feff}"])
+  for row in rows {
+    source += order.map(column => random_cell(edit rng, row[column])).join(",")
+    source += pick(edit rng, ["\n", "\r\n", "\n\n"])
+  }
+
+  source
+}
+
+fn random_cell(edit rng: random.Rng, cell: Str) -> Text {
+  text = padded(edit rng, cell, ["", "", " ", "\t", "\u{a0}", "\u{3000}"])
+  is_quoted = cell.has(',') or cell.has('"') or rng.chance(0.3)
+  if not is_quoted { return text }
+  padded(edit rng, "\"{text.replace(`"`, `""`)}\"", ["", "", " ", " \t"])
+}
+
+fn padded(edit rng: random.Rng, text: Str, spaces: [Str]) -> Text {
+  before = pick(edit rng, spaces)
+  before + text + pick(edit rng, spaces)
+}
+
+// Headers, columns and cells
+
+test "a spreadsheet's export is read" {
+  listed = spellings.parse(
+    "\u{feff}Source, Latest,Earliest,Spelling\r\nforum, 2005 ,2003,\" o, rly \"\r\n\r\n"
+  )
+  expect listed == parse_list(`"o, rly",2003,2005`)
+}
+
+test "the header is required" {
+  source = each("", "so,2003,2004", "spelling,earliest\nso,2003")
+  expect spellings.parse(source) fails BadHeader { .. }
+}
+
+test "columns that are ignored may share a name" {
+  header = "spelling,earliest,source,latest,{each("source", "Source")}"
+  expect spellings.parse("{header}\nso,2003,forum,2005,blog") == parse_list("so,2003,2005")
+}
+
+test "a column that's needed may not be named twice" {
+  header = "spelling,earliest,latest,{each("spelling", "Earliest", " latest")}"
+  expect spellings.parse("{header}\nso,2003,2005,2004") fails csv.ParseError {
+    line: 1,
+    kind: :duplicate_column,
+  }
+}
+
+test "spaces around a quoted cell, or a column's name, are ignored" {
+  source = each(
+    "earliest, latest, spelling\n2003, 2005, \"o, rly\"",
+    "spelling,earliest,latest\n\"o, rly\" ,2003,2005",
+    "spelling\u{a0},earliest,latest\n\"o, rly\",2003,2005",
+  )
+
+  expect spellings.parse(source) == parse_list(`"o, rly",2003,2005`)
+}
+
+test "a quote that's left open doesn't swallow the rows below it" {
+  source = "spelling,earliest,latest,note\nso,2003,2005,{each("", " ")}\"as in\nsoo,2004,2006,\n"
+  expect spellings.parse(source) fails csv.ParseError { line: 2, .. }
+}
+
+test "a row has as many cells as the header" {
+  expect parse_list("so,2004") fails csv.ParseError { line: 2, .. }
+  expect parse_list("1,2000,2003,2004") fails csv.ParseError { line: 2, kind: :wrong_cell_count }
+}
+
+test "the evidence is laid out by the same rules as the list" {
+  source = "\u{feff}Parent,note, FINDING,Spelling\u{a0},Note\r\n\r\n so ,a, from , \"soo\" ,b\r\n"
+  expect findings.parse(source, words()) == parse_evidence("soo,from,so", words())
+}
+
+test "evidence that breaks those rules is refused" {
+  expect findings.parse(each("", "soo,from,so", "spelling,finding"), words()) fails BadHeader { .. }
+  expect parse_evidence("so,coined", words()) fails csv.ParseError {
+    line: 2,
+    kind: :wrong_cell_count,
+  }
+
+  expect findings.parse("spelling,finding,parent,Parent", words()) fails csv.ParseError {
+    line: 1,
+    kind: :duplicate_column,
+  }
+}
+
+test "the first bad row is named by its line in the file" {
+  rows = "so,coined,,\"two\nlines\"\n\nsoo,maybe,so,\nzoo,coined,,\nshort\n\"open"
+  expect findings.parse("spelling,finding,parent,note\n{rows}", words()) fails findings.BadRow {
+    line: 5,
+    problem: :unknown_finding,
+  }
+}
+
+// Ditto marks
 
 fn is_refused_for_a_quote(read: Outcome, line: Int) -> Bool {
   read is :refused(message)
@@ -100,8 +206,6 @@ fn is_joined(kind: Kind, source: Str, line: Size = 2) -> Bool {
   outcome(kind, source) == :refused("{JoinedRows { line }}")
 }
 
-const wide_header = "spelling,earliest,latest,note,source\n"
-
 test "a line looks like a row of the list by its two dates alone" {
   row = "{wide_header}so,1990,1991,,\"see\n"
   expect is_joined(:list, "{row}{each(",2005,1990", `x, ""1990"" ,1991-02-03,,,,`)}\"")
@@ -142,6 +246,8 @@ test "ditto marks aren't noticed unless two of their lines look like rows" {
   expect spellings.parse("{wide_header}{rows}").size == 1
 }
 
+// Empty rows
+
 fn random_empty_row(edit rng: random.Rng) -> List<Text> {
   List.filled_by(1 + rng.below(7), _ => {
     pick(edit rng, ["", "", " ", "\t", "\u{a0}", "\u{200b}", `""`, ` " " `, "\"\n\""])
@@ -179,6 +285,8 @@ test "empty rows change nothing but line numbers" {
 test "a file of nothing but empty rows has no header" {
   expect spellings.parse(each(",,", ",,\n \n\"\"\n")) fails BadHeader { .. }
 }
+
+// Direction marks
 
 const direction_marks: List<Text> = [
   "\u{61c}",

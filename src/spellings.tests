@@ -1,4 +1,3 @@
-import csv
 import random
 import ./helpers { parse_list, pick }
 
@@ -43,12 +42,6 @@ test "a range is kept as it was written" {
   expect spellings.map(spelling => spelling.dates) == ["2003", "2003 to 2005-06"]
 }
 
-test "a spreadsheet's export is read" {
-  spellings =
-    parse("\u{feff}Source, Latest,Earliest,Spelling\r\nforum, 2005 ,2003,\" o, rly \"\r\n\r\n")
-  expect spellings == parse_list(`"o, rly",2003,2005`)
-}
-
 test "capitals make a different spelling, but an accent's encoding doesn't" {
   expect parse_list("lol,2003,2003\nLOL,2003,2003").size == 2
   expect parse_list("ol\u{e9},2003,2003\nole\u{301},2004,2004") fails BadRow {
@@ -61,8 +54,6 @@ test "a bad row is refused" {
   expect parse_list(" ,2003,2004") fails BadRow { line: 2, problem: :blank }
   expect parse_list("\"s\no\",2003,2004") fails BadRow { line: 2, problem: :unprintable }
   expect parse_list("so,2004,2003-12-31") fails BadRow { line: 2, problem: :backward }
-  expect parse_list("so,2004") fails csv.ParseError { line: 2, .. }
-  expect parse_list("1,2000,2003,2004") fails csv.ParseError { line: 2, kind: :wrong_cell_count }
 }
 
 test "a spelling of nothing but invisible characters is blank" {
@@ -74,38 +65,6 @@ test "a bad date is refused" {
   date = each("", "03", "0000", "0000-12-31", "-2003", "2003-13", "2003-02-29", "20030", "1990s")
   expect parse_list("so,{date},2004") fails BadRow { line: 2, problem: :bad_earliest }
   expect parse_list("so,1980,{date}") fails BadRow { line: 2, problem: :bad_latest }
-}
-
-test "the header is required" {
-  expect parse(each("", "so,2003,2004", "spelling,earliest\nso,2003")) fails sheets.BadHeader { .. }
-}
-
-test "columns that are ignored may share a name" {
-  header = "spelling,earliest,source,latest,{each("source", "Source")}"
-  expect parse("{header}\nso,2003,forum,2005,blog") == parse_list("so,2003,2005")
-}
-
-test "a column that's needed may not be named twice" {
-  header = "spelling,earliest,latest,{each("spelling", "Earliest", " latest")}"
-  expect parse("{header}\nso,2003,2005,2004") fails csv.ParseError {
-    line: 1,
-    kind: :duplicate_column,
-  }
-}
-
-test "spaces around a quoted cell, or a column's name, are ignored" {
-  source = each(
-    "earliest, latest, spelling\n2003, 2005, \"o, rly\"",
-    "spelling,earliest,latest\n\"o, rly\" ,2003,2005",
-    "spelling\u{a0},earliest,latest\n\"o, rly\",2003,2005",
-  )
-
-  expect parse(source) == parse_list(`"o, rly",2003,2005`)
-}
-
-test "a quote that's left open doesn't swallow the rows below it" {
-  source = "spelling,earliest,latest,note\nso,2003,2005,{each("", " ")}\"as in\nsoo,2004,2006,\n"
-  expect parse(source) fails csv.ParseError { line: 2, .. }
 }
 
 // A list as a researcher might keep it, with the spellings that it stands for.
@@ -172,36 +131,10 @@ fn random_sheet(edit rng: random.Rng) -> Sheet {
   sheet
 }
 
-// Writes the rows as CSV, with the columns in any order.
-fn random_csv(edit rng: random.Rng, rows: [List<Text>]) -> Text {
-  var order = List.filled_by(rows[0].size, column => column)
-  rng.shuffle(edit order)
-
-  var source = pick(edit rng, ["", "\u{feff}"])
-  for row in rows {
-    source += order.map(column => random_cell(edit rng, row[column])).join(",")
-    source += pick(edit rng, ["\n", "\r\n", "\n\n"])
-  }
-
-  source
-}
-
-fn random_cell(edit rng: random.Rng, cell: Str) -> Text {
-  text = padded(edit rng, cell, ["", "", " ", "\t", "\u{a0}", "\u{3000}"])
-  is_quoted = cell.has(',') or cell.has('"') or rng.chance(0.3)
-  if not is_quoted { return text }
-  padded(edit rng, "\"{text.replace(`"`, `""`)}\"", ["", "", " ", " \t"])
-}
-
-fn padded(edit rng: random.Rng, text: Str, spaces: [Str]) -> Text {
-  before = pick(edit rng, spaces)
-  before + text + pick(edit rng, spaces)
-}
-
 test "a list is read as it was meant, however it's laid out" {
   for seed in 0..2000 {
     var rng = random.new(u64(seed))
     sheet = random_sheet(edit rng)
-    expect parse(random_csv(edit rng, sheet.rows)) == sheet.meant
+    expect parse(sheets.random_csv(edit rng, sheet.rows)) == sheet.meant
   }
 }
