@@ -1,7 +1,7 @@
 // A slow, plain model for the tests, which tries every way to give each spelling an origin.
 import random
 import ./findings { Finding }
-import ./helpers { parse_list }
+import ./helpers { list_header, parse_list }
 import ./old_module { OldModule }
 import ./prices { Price, Prices, Row }
 import ./spellings { Spelling }
@@ -166,4 +166,63 @@ pub RandomModule is OldModule {
       if is_possible { Size.of(parent) } else { none }
     })
   }
+}
+
+// A model of `--as-of`, which deletes rows from copies of the two files.
+
+// The list as a researcher would write it.
+pub fn list_text(listed: [Spelling]) -> Text {
+  list_header
+    + listed
+      .map(word => {
+        (earliest, latest) = word.dates.cut_text(" to ")
+        "{word.text},{earliest},{latest else earliest}\n"
+      })
+      .join("")
+}
+
+// The evidence as a researcher would write it for just the `kept` spellings.
+pub fn trimmed_rows(found: [Finding], listed: [Spelling], kept: [Spelling]) -> Text {
+  usable = found.filter(row => not (row.origin is :parent(parent) and not kept.has(listed[parent])))
+
+  var text = ""
+  for row in found {
+    word = listed[row.spelling]
+    if not kept.has(word) { continue }
+
+    start = if row.is_attested { "{word.text}," } else { "{word.text},not " }
+    has_source = usable.any(other => other.is_attested and other.spelling == row.spelling)
+    if usable.has(row) {
+      text += match row.origin {
+        :coinage => "{start}coined,\n"
+        :parent(parent) => "{start}from,{listed[parent].text}\n"
+      }
+    } else if row.is_attested and not has_source {
+      text += "{start}coined,\n{start}not coined,\n"  // Together these leave it no origin.
+    }
+  }
+
+  text
+}
+
+// The attested links from a parent that's left out to one of the `named` spellings, unless they're
+// ruled out too.
+pub fn cut_links(
+  found: [Finding],
+  listed: [Spelling],
+  kept: [Spelling],
+  named: [Spelling],
+) -> List<(Str, Str)> {
+  var links = List<(Str, Str)>()
+  for spelling, child in listed {
+    for position, parent in listed {
+      row = Finding { spelling, origin: :parent(position), is_attested: true }
+      stands = found.has(row) and not found.has(Finding { ..row, is_attested: false })
+      if stands and named.has(child) and not kept.has(parent) {
+        links.push((child.text, parent.text))
+      }
+    }
+  }
+
+  links
 }
