@@ -59,6 +59,96 @@ test "spellings are read from a file or from standard input" with scenarios {
   })
 }
 
+test "a link may have several alternatives" with scenarios {
+  list = """
+    spelling,earliest,latest
+    bae,2011,2013
+    bay,2012,2014
+    bai,2012,2015
+
+    """
+
+  stdout = """
+    Old tree, attached in date order: costs 12
+    bae        2011 to 2013  7  fresh coinage
+    └─ bay     2012 to 2014  3
+       └─ bai  2012 to 2015  2
+
+    New tree, the cheapest: costs 12, which is the same
+    bae        2011 to 2013  7  fresh coinage * or from "bay", or from "bai"
+    └─ bay     2012 to 2014  3  * or a fresh coinage, or from "bai"
+       └─ bai  2012 to 2015  2  * or a fresh coinage, or from "bae"
+
+    * An equally cheap tree has this link instead. Others may have to change with it.
+
+    """
+
+  with_tool(() => { expect run_on(list) == CommandResult { stdout } })
+}
+
+test "a parent may begin on its child's last day, but not a day later" with scenarios {
+  list = """
+    spelling,earliest,latest
+    sooo,2000,2003-06-15
+    so,2003-06-15,2009
+    yaaas,2000,2003-06-15
+    yas,2003-06-16,2009
+
+    """
+
+  stdout = """
+    Old tree, attached in date order: costs 25
+    sooo    2000 to 2003-06-15  8  fresh coinage
+    └─ so   2003-06-15 to 2009  4
+    yaaas   2000 to 2003-06-15  9  fresh coinage
+    └─ yas  2003-06-16 to 2009  4
+
+    New tree, the cheapest: costs 21, which is 4 less
+    yaaas    2000 to 2003-06-15  9  fresh coinage
+    └─ yas   2003-06-16 to 2009  4
+    so       2003-06-15 to 2009  6  fresh coinage
+    └─ sooo  2000 to 2003-06-15  2
+
+    """
+
+  with_tool(() => { expect run_on(list) == CommandResult { stdout } })
+}
+
+test "each spelling with an ancestor that's definitely later gets a caution" with scenarios {
+  list = """
+    spelling,earliest,latest
+    nooooo,2000,2000
+    no,2010,2010
+    noo,2005,2010
+    nooo,2000,2005
+    noooo,2000,2000
+
+    """
+
+  stdout = """
+    Old tree, attached in date order: costs 18
+    nooooo          2000          10  fresh coinage
+    └─ noooo        2000           2
+       └─ nooo      2000 to 2005   2
+          └─ noo    2005 to 2010   2
+             └─ no  2010           2
+
+    New tree, the cheapest: costs 10, which is 8 less
+    no                  2010          6  fresh coinage
+    └─ noo              2005 to 2010  1
+       └─ nooo          2000 to 2005  1
+          └─ noooo      2000          1
+             └─ nooooo  2000          1
+
+    Caution: "nooooo" descends from "noo", which is definitely later.
+    Caution: "nooo" descends from "no", which is definitely later.
+    Caution: "noooo" descends from "noo", which is definitely later.
+
+    """
+
+  with_tool(() => { expect run_on(list) == CommandResult { stdout } })
+}
+
 test "bad input is reported, and nothing is printed" with scenarios {
   with_tool(() => {
     expect run_command("x") == refusal(2, `"x": no such file or folder`)

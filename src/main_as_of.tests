@@ -6,7 +6,7 @@ import ./model {
   RandomModule, cut_links, list_text, random_findings, random_spellings, trimmed_rows,
 }
 import ./old_module { OldModule }
-import ./samples { empty_trees, longer_please, trees_of_2001, two_words }
+import ./samples { empty_trees, longer_please, shuffled_please, trees_of_2001, two_words }
 
 test "the trees are worked out afresh without the spellings that begin later" with scenarios {
   with_tool(() => {
@@ -125,6 +125,40 @@ test "a spelling whose attested parent is left out needs another attested origin
   })
 }
 
+test "an attested parent that stays is used in place of one that's left out" with scenarios {
+  stdout = """
+    Old tree, attached in date order: costs 27
+    please          1985 to 1990  10  fresh coinage
+    └─ pls          1992 to 1998   6
+       └─ plz       1994 to 1999   2
+          ├─ plzzz  2000 to 2004   4
+          └─ pleez  2001 to 2005   5
+
+    New tree, the cheapest: costs 27, which is the same
+    please          1985 to 1990  10  fresh coinage
+    └─ pls          1992 to 1998   6
+       └─ plz       1994 to 1999   2
+          ├─ plzzz  2000 to 2004   4
+          └─ pleez  2001 to 2005   5
+
+    Evidence tree: costs 33, which is 6 more than the new tree
+    please       1985 to 1990  10  fresh coinage
+    └─ pls       1992 to 1998   6
+       ├─ plz    1994 to 1999   2
+       └─ plzzz  2000 to 2004   6  (attested)
+    pleez        2001 to 2005   9  fresh coinage (attested)
+
+    Changed: "plzzz" is from "pls", not from "plz".
+    Changed: "pleez" is a fresh coinage, not from "plz".
+
+    """
+
+  with_tool(() => {
+    rows = "plzzz,from,plzz\nplzzz,from,pls\npleez,from,plx\npleez,coined,\n"
+    expect run_on(shuffled_please, evidence: rows, as_of: "2001") == CommandResult { stdout }
+  })
+}
+
 test "a refusal gives the date, and each attested parent that it leaves out" with scenarios {
   rows = """
     plzzz,from,plx
@@ -143,6 +177,18 @@ test "a refusal gives the date, and each attested parent that it leaves out" wit
         + `"plzzz" is attested from "plzz", which is left out; `
         + `"plzzz" is attested from "plx", which is left out`,
     )
+  })
+}
+
+test "a refusal's clauses are in the list's order, by spelling and then by parent" with scenarios {
+  with_tool(() => {
+    rows = "pleez,from,plx\npleez,from,plzz\nplzzz,from,PLZ\nplzzz,from,pleez\n"
+    expect run_on(shuffled_please, evidence: rows, as_of: "2001")
+      == no_tree(`"plzzz", "pleez"`, as_of: "2001", cut: [
+        ("plzzz", "PLZ"),
+        ("pleez", "plzz"),
+        ("pleez", "plx"),
+      ])
   })
 }
 

@@ -184,6 +184,14 @@ test "a mistake in the list comes before one in the evidence" with scenarios {
   })
 }
 
+test "a mistake in the list comes before an evidence file that's missing" with scenarios {
+  with_tool(() => {
+    write_file("list.csv", "{list_header}lol,1990,2000\nlool,1990s,2005\n")
+    expect run_command("--evidence missing.csv list.csv")
+      == refusal(1, "line 3: earliest isn't a date such as 2009, 2009-03 or 2009-03-14")
+  })
+}
+
 test "a mistake in the evidence says that it's there" with scenarios {
   with_tool(() => {
     expect run_on(please, evidence: "plz,from,pls\npls,from,plox\n")

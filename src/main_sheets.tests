@@ -1,5 +1,5 @@
-// What the command prints for ditto marks, empty rows and direction marks. The rules themselves are
-// tested in sheets.tests.
+// What the command prints for a spreadsheet's export, ditto marks, empty rows and direction marks.
+// The rules themselves are tested in sheets.tests.
 import server/scenarios { CommandResult, run_command, write_file }
 import ./helpers { list_header }
 import ./main { refusal, run_on, with_tool }
@@ -8,6 +8,32 @@ import ./samples { longer_please, trees_of_1999 }
 fn joined(place: Str) -> CommandResult {
   advice = "if it's a ditto mark, write out what it stands for"
   refusal(1, "{place}: a quote joins lines that look like separate rows ({advice})")
+}
+
+test "a spreadsheet's export is drawn with its cells tidied" with scenarios {
+  list = "\u{feff}Source, Latest,Earliest,Spelling\r\n"
+    + "forum, 2005 ,2003,\" o, rly \"\r\n"
+    + "chat,2004-02,2004-02,\"o, rle\u{301}\"\r\n"
+    + ",2007-03-14,2006,orly\r\n"
+
+  stdout = """
+    Old tree, attached in date order: costs 21
+    o, rl\u{e9}      2004-02             10  fresh coinage
+    └─ o, rly   2003 to 2005         5
+       └─ orly  2006 to 2007-03-14   6
+
+    New tree, the cheapest: costs 21, which is the same
+    o, rl\u{e9}      2004-02             10  fresh coinage * or from "o, rly"
+    └─ o, rly   2003 to 2005         5  * or a fresh coinage
+       └─ orly  2006 to 2007-03-14   6
+
+    * An equally cheap tree has this link instead. Others may have to change with it.
+
+    """
+
+  with_tool(() => {
+    expect run_command("-", input: list) == CommandResult { stdout }
+  })
 }
 
 test "rows that ditto marks would join are refused" with scenarios {
@@ -34,6 +60,18 @@ test "rows that ditto marks would join are refused" with scenarios {
     expect run_command("--evidence evidence.csv", input: longer_please)
       == joined("in the evidence: line 3")
   })
+}
+
+test "a ditto mark that runs on to a quoted cell gets the blame" with scenarios {
+  list = """
+    spelling,earliest,latest,source
+    please,1985,1990,forum
+    pls,1992,1998,"
+    plz,1994,1999,"a chat, 1995"
+
+    """
+
+  with_tool(() => { expect run_on(list) == joined("line 3") })
 }
 
 test "a note may run over several lines" with scenarios {

@@ -85,6 +85,20 @@ pub const trees_of_1999 = """
 
   """
 
+// The spellings that begin after 2001 are among the others, and are not in date order.
+pub const shuffled_please = """
+  spelling,earliest,latest
+  plzz,2002-06,2006
+  plzzz,2000,2004
+  PLZ,2003,2003
+  please,1985,1990
+  plx,2004,2005
+  pls,1992,1998
+  pleez,2001,2005
+  plz,1994,1999
+
+  """
+
 pub const empty_trees = """
   Old tree, attached in date order: costs 0
 
