@@ -19,8 +19,6 @@ pub Cutoff is FromText {
   }
 }
 
-pub data Split { staying: List<Spelling>, left_out: List<Spelling> }
-
 // With no cutoff, no spelling is too late.
 pub spec fn is_too_late(word: Spelling, as_of: Cutoff?) -> Bool {
   as_of is some(cutoff) and cutoff.last_day < word.first_seen.earliest
@@ -31,22 +29,44 @@ pub spec fn trimmed(listed: [Spelling], as_of: Cutoff?) -> [Spelling] {
   listed.filter(word => not is_too_late(word, as_of))
 }
 
-pub fn split(listed: [Spelling], as_of: Cutoff?) -> Split {
-  claim result.staying == trimmed(listed, as_of)
-  claim if as_of is none { result.staying == listed and result.left_out.is_empty() }
+// The researcher's whole list, numbered for a date. The spellings that stay come first, so they
+// have the same positions here, in the evidence and in the trees. Those that are left out come
+// after, where the evidence can name them but no tree can link to them. Both keep the list's order.
+pub type Family {
+  pub readonly as_of: Cutoff?,
+  pub readonly spellings: List<Spelling>,
+  staying_count: Size,
+} where staying_count <= spellings.size
+
+pub fn Family.of(take listed: List<Spelling>, as_of: Cutoff?) -> Family {
+  claim result.as_of == as_of and result.staying() == trimmed(old listed, as_of)
+  claim if as_of is none {
+    result.staying() == old listed and result.spellings == old listed
+  }
+
   claim never panics
 
   // A spelling that was certainly in use by the date is never missing from its family.
-  claim every word in listed {
-    if as_of is some(date) and word.first_seen.latest <= date.last_day { result.staying.has(word) }
+  claim every word in old listed {
+    if as_of is some(date) and word.first_seen.latest <= date.last_day {
+      result.staying().has(word)
+    }
   }
 
   // No spelling is lost, which would make a bad row of any evidence that names it.
-  claim is_permutation(result.staying + result.left_out, listed)
+  claim is_permutation(result.spellings, old listed)
 
-  cutoff = as_of else return Split { staying: listed, left_out: [] }
-  Split {
-    staying: listed.filter(word => word.first_seen.earliest <= cutoff.last_day),
-    left_out: listed.filter(word => word.first_seen.earliest > cutoff.last_day),
-  }
+  cutoff = as_of else return Family { as_of, staying_count: listed.size, spellings: listed }
+  staying = listed.filter(word => word.first_seen.earliest <= cutoff.last_day)
+  left_out = listed.filter(word => word.first_seen.earliest > cutoff.last_day)
+  Family { as_of, staying_count: staying.size, spellings: staying + left_out }
+}
+
+// The spellings that the trees show.
+pub fn Family.staying(self) -> [Spelling] { @spellings[..@staying_count] }
+
+pub fn Family.is_left_out(self, position: Size) -> Bool {
+  claim result == (position >= @staying().size)
+
+  position >= @staying_count
 }

@@ -28,8 +28,13 @@ test "anything but a year, a month or a day is refused" {
 // Those that stay, and those that are left out.
 fn names(as_of: Cutoff?) -> (Text, Text) {
   rows = "d,2001-07,2002\nc,2001-06-30,9999\nb,2002,2002\na,2001,2001"
-  parts = split(parse_list(rows), as_of)
-  (parts.staying.map(word => word.text).join(""), parts.left_out.map(word => word.text).join(""))
+  family = Family.of(parse_list(rows), as_of)
+  var left_out = ""
+  for position, word in family.spellings {
+    if family.is_left_out(position) { left_out += word.text }
+  }
+
+  (family.staying().map(word => word.text).join(""), left_out)
 }
 
 test "a spelling stays from the first day of its range, and the list's order is kept" {

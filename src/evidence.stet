@@ -95,6 +95,27 @@ pub spec fn Evidence.can_trace_all(self, spellings: [Spelling]) -> Bool {
   every child in 0..spellings.size { @can_trace(spellings, child) }
 }
 
+// Evidence that no tree keeps, and the spellings that it cuts off from every fresh coinage.
+pub data NoTree { evidence: Evidence, untraceable: List<Size> }
+
+// Returns the evidence if some tree of these spellings keeps it.
+pub fn accept(rows: [Finding], spellings: [Spelling]) -> Evidence {
+  claim if succeeds {
+    result == Evidence.of(rows) and result.can_trace_all(spellings)
+  }
+
+  // Good rows are refused only when no tree keeps them.
+  claim every tree: Tree {
+    if fits(tree, spellings) and Evidence.of(rows).is_kept_by(tree) { succeeds }
+  }
+
+  evidence = Evidence.of(rows)
+  untraceable = evidence.untraceable(spellings)
+  proof any_tree_traces_all(evidence, spellings)
+  if not untraceable.is_empty() { fail NoTree { evidence, untraceable } }
+  evidence
+}
+
 // The spellings that can't be traced back to a fresh coinage. No prices are needed to find them.
 pub fn Evidence.untraceable(self, spellings: [Spelling]) -> List<Size> {
   require spellings.size <= prices.max_spellings
@@ -112,38 +133,6 @@ pub fn Evidence.untraceable(self, spellings: [Spelling]) -> List<Size> {
   is_traced = reached(links, coinages, is_open)
   proof reached_is_traceable(self, spellings, links, coinages, is_open, is_traced)
   all.filter(child => not is_traced[child])
-}
-
-// The links to these `children` that are attested and not ruled out, but whose parents aren't among
-// the first `staying` spellings. Each is a child and its parent, and they're in that order.
-pub fn Evidence.cut_links(self, children: [Size], staying: Size) -> List<(Size, Size)> {
-  claim every child: Size {
-    every parent: Size {
-      result.has((child, parent))
-        == (children.has(child)
-          and parent >= staying
-          and @findings.has(Finding { spelling: child, origin: :parent(parent), is_attested: true })
-          and not @findings.has(Finding {
-            spelling: child,
-            origin: :parent(parent),
-            is_attested: false,
-          }))
-    }
-  }
-
-  wanted = Set.of(children)
-  var links = @findings.filter_map(finding => {
-    :parent(parent) = finding.origin else return none
-    is_cut = finding.is_attested and parent >= staying and wanted.has(finding.spelling)
-    if is_cut and @allows(finding.spelling, finding.origin) {
-      (finding.spelling, parent)
-    } else {
-      none
-    }
-  })
-
-  links.sort()
-  links
 }
 
 // For each spelling, those that may be its children.

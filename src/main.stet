@@ -7,10 +7,11 @@ import glue
 import io
 import system
 import ./comparison { Comparison }
-import ./cutoff { Cutoff }
+import ./cutoff { Cutoff, Family }
 import ./evidence { Evidence }
 import ./findings { Finding }
 import ./old_module { OldModule }
+import ./refusal
 import ./report
 import ./revision
 import ./spellings { Spelling }
@@ -56,49 +57,25 @@ fn read_findings(file: cli.File, words: [Spelling]) -> List<Finding> {
   }
 }
 
-// The rows number the `words` that stay first, and then those that are left out.
-fn accept_evidence(
-  rows: [Finding],
-  words: [Spelling],
-  left_out: [Spelling],
-  as_of: Cutoff?,
-) -> Evidence {
-  claim if succeeds { result == Evidence.of(rows) and result.can_trace_all(words) }
+fn accept_evidence(rows: [Finding], family: Family) -> Evidence {
+  claim if succeeds {
+    result == Evidence.of(rows) and result.can_trace_all(family.staying())
+  }
 
-  // Good rows are refused only when no tree keeps them.
+  // Good rows are refused only when no tree of the spellings that stay keeps them.
   claim every tree: Tree {
-    if comparison.fits(tree, words) and Evidence.of(rows).is_kept_by(tree) { succeeds }
+    if comparison.fits(tree, family.staying()) and Evidence.of(rows).is_kept_by(tree) { succeeds }
   }
 
-  accepted = Evidence.of(rows)
-  lost = accepted.untraceable(words)
-  prove every tree: Tree {
-    every child in 0..words.size {
-      if comparison.fits(tree, words) and accepted.is_kept_by(tree) {
-        accepted.can_trace(words, child)
-      }
-    }
-  } by {
-    evidence.tree_traces(accepted, words, tree, child)
+  evidence.accept(rows, family.staying()) catch refused {
+    fail Failure { exit_code: 1, message: refusal.explain(refused, family) }
   }
-
-  if lost.is_empty() { return accepted }
-
-  names = lost.map(position => "\"{words[position].text}\"").join(", ")
-  var message = if as_of is some(date) { "as of {date}, " } else { "" }
-  message += "no tree keeps the evidence: {names} can't be traced back to a fresh coinage"
-  for (child, parent) in accepted.cut_links(lost, words.size) {
-    source = left_out[parent - words.size]
-    message += "; \"{words[child].text}\" is attested from \"{source.text}\", which is left out"
-  }
-
-  fail Failure { exit_code: 1, message }
 }
 
 // This is the report on the evidence tree, for the rows that were read from the file.
 spec fn is_evidence_report(text: Str, file: cli.File, both: Comparison) -> Bool {
   any read_findings(named, _) returned rows {
-    named == file and any accept_evidence(offered, _, _, _) returned accepted {
+    named == file and any accept_evidence(offered, _) returned accepted {
       offered == rows and any revision.revise(base, kept) returned revised {
         base == both and kept == accepted and any report.render_revision(drawn) returned drawing {
           drawn == revised and drawing == text
@@ -149,8 +126,10 @@ fn run(options: Options) {
   claim read_spellings.calls.size <= 1
 
   // Whether a tree keeps the evidence is only asked of the spellings that stay.
-  claim before accept_evidence(_, words, _, _) {
-    any read_spellings(_) returned listed { words == cutoff.trimmed(listed, options.as_of) }
+  claim before accept_evidence(_, family) {
+    any read_spellings(_) returned listed {
+      family.staying() == cutoff.trimmed(listed, options.as_of)
+    }
   }
 
   // Nothing is printed unless there are two trees that keep the rules.
@@ -159,18 +138,16 @@ fn run(options: Options) {
   // Nor is anything printed if the evidence is refused.
   claim if options.evidence is not none { accept_evidence returned _ or io.printed() == "".bytes }
 
-  cutoff.Split { staying, left_out } = cutoff.split(read_spellings(options.file), options.as_of)
+  family = Family.of(read_spellings(options.file), options.as_of)
 
   // Pricing is slow, so any refusal of the evidence comes first.
   accepted: Evidence? = if options.evidence is some(file) {
-    // The rows are checked against the whole list. Those that stay come first, so that they're
-    // numbered as in the trees. A parent that's left out is then an origin that no tree can have.
-    accept_evidence(read_findings(file, staying + left_out), staying, left_out, options.as_of)
+    accept_evidence(read_findings(file, family.spellings), family)
   } else {
     none
   }
 
-  both = comparison.compare(staying) catch e {
+  both = comparison.compare(family.staying()) catch e {
     reason = match e {
       glue.LibraryError(raised) => raised.message
       comparison.OldTreeError(wrong) => wrong.message

@@ -1,4 +1,5 @@
-// A family tree. Spellings are numbered by their positions in the researcher's list.
+// A family tree. Spellings are numbered by their positions among those that the trees show, which
+// `cutoff.Family` decides.
 part proofs/trees
 
 pub type Origin = coinage | parent(Size)

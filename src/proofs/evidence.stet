@@ -129,11 +129,27 @@ proof fn reached_is_traceable(
 }
 
 // A tree that keeps the evidence traces each spelling by its ancestors.
-pub proof fn tree_traces(evidence: Evidence, spellings: [Spelling], tree: Tree, child: Int) {
+proof fn tree_traces(evidence: Evidence, spellings: [Spelling], tree: Tree, child: Int) {
   require fits(tree, spellings) and evidence.is_kept_by(tree) and 0 <= child < spellings.size
   claim evidence.can_trace(spellings, child)
   decreases tree.generations[child]
 
   if tree.origins[child] is :parent(parent) { tree_traces(evidence, spellings, tree, parent) }
   child_can_be_traced(evidence, spellings, child, tree.origins[child])
+}
+
+proof fn any_tree_traces_all(evidence: Evidence, spellings: [Spelling]) {
+  claim every tree: Tree {
+    if fits(tree, spellings) and evidence.is_kept_by(tree) { evidence.can_trace_all(spellings) }
+  }
+
+  prove every tree: Tree {
+    every child in 0..spellings.size {
+      if fits(tree, spellings) and evidence.is_kept_by(tree) {
+        evidence.can_trace(spellings, child)
+      }
+    }
+  } by {
+    tree_traces(evidence, spellings, tree, child)
+  }
 }
