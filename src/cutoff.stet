@@ -20,8 +20,12 @@ pub Cutoff is FromText {
 }
 
 // With no cutoff, no spelling is too late.
-pub spec fn is_too_late(word: Spelling, as_of: Cutoff?) -> Bool {
+spec fn is_too_late(word: Spelling, as_of: Cutoff?) -> Bool {
   as_of is some(cutoff) and cutoff.last_day < word.first_seen.earliest
+}
+
+pub spec fn are_in_time(words: [Spelling], as_of: Cutoff?) -> Bool {
+  every word in words { not is_too_late(word, as_of) }
 }
 
 // The list with the rows of the later spellings deleted.

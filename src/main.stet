@@ -15,7 +15,6 @@ import ./refusal
 import ./report
 import ./revision
 import ./spellings { Spelling }
-import ./trees { Tree }
 
 // Finds the cheapest tree of descent among a slang word's spellings.
 data Options {
@@ -57,95 +56,42 @@ fn read_findings(file: cli.File, words: [Spelling]) -> List<Finding> {
   }
 }
 
-fn accept_evidence(rows: [Finding], family: Family) -> Evidence {
-  claim if succeeds {
-    result == Evidence.of(rows) and result.can_trace_all(family.staying())
-  }
-
-  // Good rows are refused only when no tree of the spellings that stay keeps them.
-  claim every tree: Tree {
-    if comparison.fits(tree, family.staying()) and Evidence.of(rows).is_kept_by(tree) { succeeds }
-  }
-
+fn read_evidence(file: cli.File, family: Family) -> Evidence {
+  rows = read_findings(file, family.spellings)
   evidence.accept(rows, family.staying()) catch refused {
     fail Failure { exit_code: 1, message: refusal.explain(refused, family) }
   }
 }
 
-// This is the report on the evidence tree, for the rows that were read from the file.
-spec fn is_evidence_report(text: Str, file: cli.File, both: Comparison) -> Bool {
-  any read_findings(named, _) returned rows {
-    named == file and any accept_evidence(offered, _) returned accepted {
-      offered == rows and any revision.revise(base, kept) returned revised {
-        base == both and kept == accepted and any report.render_revision(drawn) returned drawing {
-          drawn == revised and drawing == text
-        }
-      }
-    }
-  }
-}
-
 fn run(options: Options) {
-  // All that's printed is the report on the comparison of the spellings that were read and aren't
-  // too late, which is the same with evidence as without, and then the report on any evidence.
+  // All that's printed is the report on the spellings that stay, and then that on any evidence.
   claim if succeeds {
-    any read_spellings(file) returned listed {
-      file == options.file and any comparison.compare(compared) returned both {
-        compared == cutoff.trimmed(listed, options.as_of)
-          and any report.render(drawn) returned text {
-            drawn == both
-              and if options.evidence is some(named) {
-                any more: Text {
-                  is_evidence_report(more, named, both) and io.printed() == text.bytes + more.bytes
-                }
-              } else {
-                io.printed() == text.bytes
-              }
-          }
-      }
+    any comparison.compare(words) returned both {
+      are_staying(words, options) and printed_reports(both, options.evidence)
     }
   }
 
-  // Evidence asks nothing more of the old module.
+  // Nothing is printed unless there are two trees that keep the rules, and any evidence is
+  // accepted.
+  claim comparison.compare returned _ or io.printed() == "".bytes
+  claim if options.evidence is not none { evidence.accept returned _ or io.printed() == "".bytes }
+
+  // The old module is asked nothing more for the evidence, and never hears of what's left out.
   claim never uses OldModule except [comparison.compare]
   claim comparison.compare.calls.size <= 1
+  claim before comparison.compare(words) { cutoff.are_in_time(words, options.as_of) }
 
-  // So the old module never hears of a spelling that's left out.
-  claim before comparison.compare(words) {
-    every word in words { not cutoff.is_too_late(word, options.as_of) }
-  }
+  // The evidence is read against the whole list, but only the spellings that stay need a tree.
+  claim before read_findings(_, words) { is_whole_list(words, options) }
+  claim before evidence.accept(_, words) { are_staying(words, options) }
 
-  // The evidence is read against the whole list, with the trees' spellings numbered as in the
-  // trees.
-  claim before read_findings(_, words) {
-    any read_spellings(_) returned listed {
-      is_permutation(words, listed) and words.starts_with(cutoff.trimmed(listed, options.as_of))
-    }
-  }
-
+  // With a second read, the claims above could each be about a different list.
   claim read_spellings.calls.size <= 1
-
-  // Whether a tree keeps the evidence is only asked of the spellings that stay.
-  claim before accept_evidence(_, family) {
-    any read_spellings(_) returned listed {
-      family.staying() == cutoff.trimmed(listed, options.as_of)
-    }
-  }
-
-  // Nothing is printed unless there are two trees that keep the rules.
-  claim comparison.compare returned _ or io.printed() == "".bytes
-
-  // Nor is anything printed if the evidence is refused.
-  claim if options.evidence is not none { accept_evidence returned _ or io.printed() == "".bytes }
 
   family = Family.of(read_spellings(options.file), options.as_of)
 
   // Pricing is slow, so any refusal of the evidence comes first.
-  accepted: Evidence? = if options.evidence is some(file) {
-    accept_evidence(read_findings(file, family.spellings), family)
-  } else {
-    none
-  }
+  accepted = options.evidence.map(file => read_evidence(file, family))
 
   both = comparison.compare(family.staying()) catch e {
     reason = match e {
@@ -171,4 +117,51 @@ fn main() -> u8 {
   }
 
   0
+}
+
+// The terms of `run`'s claims. Each follows a value back through the calls that made it.
+
+// These are the spellings of the list that was read, without those that are too late.
+spec fn are_staying(words: [Spelling], options: Options) -> Bool {
+  any read_spellings(file) returned listed {
+    file == options.file and words == cutoff.trimmed(listed, options.as_of)
+  }
+}
+
+// These are all the spellings of that list, and those that stay are numbered as in the trees.
+spec fn is_whole_list(words: [Spelling], options: Options) -> Bool {
+  any read_spellings(_) returned listed {
+    is_permutation(words, listed) and words.starts_with(cutoff.trimmed(listed, options.as_of))
+  }
+}
+
+// This is the evidence that was accepted for the rows that were read from the file.
+spec fn is_evidence_in(kept: Evidence, file: cli.File) -> Bool {
+  any read_findings(named, _) returned rows {
+    any evidence.accept(offered, _) returned accepted {
+      named == file and offered == rows and accepted == kept
+    }
+  }
+}
+
+// The output is the report on the two trees, which evidence doesn't change, and any on the third.
+spec fn printed_reports(both: Comparison, evidence_file: cli.File?) -> Bool {
+  any report.render(drawn) returned text {
+    drawn == both and match evidence_file {
+      some(file) => printed_with_revision(text, both, file)
+      none => io.printed() == text.bytes
+    }
+  }
+}
+
+// The output is the `text`, and then the report on the evidence tree for the rows in the file.
+spec fn printed_with_revision(text: Str, both: Comparison, file: cli.File) -> Bool {
+  any revision.revise(base, kept) returned revised {
+    any report.render_revision(drawn) returned more {
+      base == both
+        and is_evidence_in(kept, file)
+        and drawn == revised
+        and io.printed() == text.bytes + more.bytes
+    }
+  }
 }
