@@ -1,6 +1,7 @@
 // The rules that all of the researcher's CSV files are read by.
 import csv
 import unicode
+import ./dittos { JoinedRows }
 
 pub data BadHeader { columns: List<Text> }
 
@@ -8,15 +9,6 @@ pub BadHeader is Shown {
   fn text(self) -> Text {
     last = @columns.size - 1
     "the first line has to name the columns {@columns[..last].join(", ")} and {@columns[last]}"
-  }
-}
-
-pub data JoinedRows { line: Size }
-
-pub JoinedRows is Shown {
-  fn text(self) -> Text {
-    advice = "if it's a ditto mark, write out what it stands for"
-    "line {@line}: a quote joins lines that look like separate rows ({advice})"
   }
 }
 
@@ -28,79 +20,47 @@ pub fn each_row<E>(
   looks_like_row: fn([Str]) -> Bool,
   handle: fn(Size, [Str]) fails E,
 ) {
+  text = cleaned(source)
+  var rows = Rows.of(text)
+  header = read_header(edit rows, wanted)
+
+  // This begins at the header's row, since a ditto mark may be there too.
+  loop {
+    line = rows.line()
+    is_joined =
+      rows.has_several_lines() and dittos.joins_rows(rows.lines(), header.columns, looks_like_row)
+    if is_joined { fail JoinedRows { line } }
+    if line != header.line { handle(line, header.wanted_cells(rows.cells(), line)) }
+    if not rows.next() { return }
+  }
+}
+
+pub fn is_blank(cell: Str) -> Bool {
+  cell.chars.all(char => char.is_space() or unicode.is_default_ignorable(char))
+}
+
+// Strict CSV with the same lines, but no direction marks and no spaces around a quoted cell.
+fn cleaned(source: Str) -> Text {
   // The marks go first, since one may be anywhere, even between a comma and a quote.
   unmarked = unicode.split_where(source, is_direction_mark).join("")
-  strict = csv.repair(unmarked, ',', csv.Leniency { trim_around_quotes: true })
-  var reader = csv.reader(strict, ',')
-  if not next_row(edit reader) { fail BadHeader { columns: wanted } }
-  names = reader.row.map(name => unicode.trim(name).lower_ascii())
-  columns = wanted.map(name => {
-    find_column(name, names, reader.line) else fail BadHeader { columns: copy wanted }
-  })
-
-  if joins_rows(reader.row, columns, looks_like_row) { fail JoinedRows { line: reader.line } }
-  while next_separate_row(edit reader, strict, columns, looks_like_row) {
-    line = reader.line
-    if reader.row.size != names.size { fail csv.ParseError { line, kind: :wrong_cell_count } }
-    handle(line, columns.map(column => unicode.trim(reader.row[column])))
-  }
+  csv.repair(unmarked, ',', csv.Leniency { trim_around_quotes: true })
 }
 
 fn is_direction_mark(char: Char) -> Bool {
   char is '\u{61c}' | '\u{200e}' | '\u{200f}' | '\u{202a}'..='\u{202e}' | '\u{2066}'..='\u{2069}'
 }
 
-// Skips any rows whose cells are all blank, which is how a spreadsheet saves an empty one.
-fn next_row(edit reader: csv.Reader) -> Bool {
-  while reader.next() {
-    if not reader.row.all(cell => is_blank(cell)) { return true }
-  }
+// `columns` are the places of the wanted ones, among `width` in all.
+data Header { line: Size, width: Size, columns: List<Size> }
 
-  false
-}
-
-// Like `next_row`, but refuses a row that joins lines which look like separate ones.
-fn next_separate_row(
-  edit reader: csv.Reader,
-  source: Str,
-  columns: [Size],
-  looks_like_row: fn([Str]) -> Bool,
-) -> Bool {
-  has_row = next_row(edit reader) catch e {
-    // A ditto mark may run on to the next quoted cell, which would then get the blame.
-    var so_far = List<Str>()
-    for index, line in source.lines() {
-      if reader.line <= index + 1 <= e.line { so_far.push(line) }
-    }
-
-    if has_two_rows(so_far, columns, looks_like_row) { fail JoinedRows { line: reader.line } }
-    fail e
-  }
-
-  if has_row and joins_rows(reader.row, columns, looks_like_row) {
-    fail JoinedRows { line: reader.line }
-  }
-
-  has_row
-}
-
-// To CSV, two ditto marks are the ends of one quoted cell, which swallows what's between them.
-// Joining the cells gives back the row's lines, but for quotes and spaces that `pieces` ignores.
-fn joins_rows(row: [Text], columns: [Size], looks_like_row: fn([Str]) -> Bool) -> Bool {
-  row.any(cell => cell.has('\n'))
-    and has_two_rows(row.join(",").split('\n').list(), columns, looks_like_row)
-}
-
-fn has_two_rows(lines: [Str], columns: [Size], looks_like_row: fn([Str]) -> Bool) -> Bool {
-  lines.count(line => looks_like_row(pieces(line, columns))) >= 2
-}
-
-// What the line would have in these columns if quotes meant nothing. A short line has blanks.
-fn pieces(line: Str, columns: [Size]) -> List<Str> {
-  all = line.split(',').list()
-  columns.map(column => {
-    unicode.trim_where(all.get(column) else "", char => char.is_space() or char == '"')
+fn read_header(edit rows: Rows, wanted: [Text]) -> Header {
+  if not rows.next() { fail BadHeader { columns: wanted } }
+  names = rows.cells().map(name => unicode.trim(name).lower_ascii())
+  columns = wanted.map(name => {
+    find_column(name, names, rows.line()) else fail BadHeader { columns: copy wanted }
   })
+
+  Header { line: rows.line(), width: names.size, columns }
 }
 
 // Only this name has to be unique. csv.named_reader would ask that of the ignored columns too.
@@ -110,6 +70,64 @@ fn find_column(name: Str, names: [Text], line: Size) -> Size? {
   column
 }
 
-pub fn is_blank(cell: Str) -> Bool {
-  cell.chars.all(char => char.is_space() or unicode.is_default_ignorable(char))
+fn Header.wanted_cells(self, cells: [Text], line: Size) -> List<Str> {
+  if cells.size != @width { fail csv.ParseError { line, kind: :wrong_cell_count } }
+  @columns.map(column => unicode.trim(cells[column]))
+}
+
+// Steps through a text's rows. One that can't be read still has lines, and fails only when its
+// cells are asked for. So a ditto mark that runs on to a later quoted cell is blamed in place of
+// that cell.
+type Rows {
+  reader: csv.Reader,
+  mistake: csv.ParseError? = none,  // Why the current row can't be read.
+  rest: Str,                        // The text that `lines` hasn't passed yet.
+  lines_passed: Int = 0,
+}
+
+fn Rows.of(text: Str) -> Rows { Rows { reader: csv.reader(text, ','), rest: text } }
+
+// Skips any rows whose cells are all blank, which is how a spreadsheet saves an empty one.
+fn Rows.next(edit self) -> Bool {
+  loop {
+    has_row = @reader.next() catch e {
+      @mistake = e
+      return true
+    }
+
+    if not has_row { return false }
+    if not @reader.row.all(cell => is_blank(cell)) { return true }
+  }
+}
+
+fn Rows.cells(self) -> [Text] {
+  if @mistake is some(mistake) { fail mistake }
+  @reader.row
+}
+
+fn Rows.line(self) -> Size { @reader.line }
+
+fn Rows.has_several_lines(self) -> Bool {
+  if @mistake is some(mistake) { return mistake.line > @line() }
+  @reader.row.any(cell => cell.has('\n'))
+}
+
+// A row that can't be read ends at its mistake.
+fn Rows.last_line(self) -> Int {
+  if @mistake is some(mistake) { return mistake.line }
+  @line() + @reader.row.join(",").count("\n")
+}
+
+// The current row's lines as they're written. This only moves forward, so call it once for a row.
+fn Rows.lines(edit self) -> List<Str> {
+  var lines = List<Str>()
+  last_line = @last_line()
+  while @lines_passed < last_line {
+    (line, rest) = @rest.cut('\n')
+    @rest = rest else ""
+    @lines_passed += 1
+    if @lines_passed >= @line() { lines.push(line) }
+  }
+
+  lines
 }

@@ -1,5 +1,6 @@
 // These tests try the shared rules on both kinds of file, through their own readers.
 import random
+import ./dittos { JoinedRows }
 import ./findings
 import ./helpers { parse_evidence, parse_list, pick }
 import ./spellings
@@ -229,6 +230,13 @@ test "ditto marks are blamed before whatever else they make wrong with the row" 
   )
 
   expect is_joined(:list, "{wide_header}\n{rows}", line: 3)
+}
+
+test "each row of several lines is judged by its own lines alone" {
+  notes =
+    "{wide_header}so,1990,1991,,\"a\nletter\"\n\"\n\"\n\nsoo,1990,1991,\"a\r\nchat\",\"in\n\"\n"
+  expect spellings.parse("{notes}zo,1990,1991,,\"a\nforum\"").size == 3
+  expect is_joined(:list, "{notes}zo,1990,1991,,\"\nzoo,1990,1991,,\"{each("", "a")}", line: 10)
 }
 
 test "a row that's bad by itself isn't put down to ditto marks" {
