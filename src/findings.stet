@@ -7,6 +7,13 @@ import ./trees { Origin }
 // A `from` or `coined` row attests the origin, and a `not from` or `not coined` row rules it out.
 pub data Finding { spelling: Size, origin: Origin, is_attested: Bool }
 
+table Kind        | written: Str | is_attested: Bool | has_parent: Bool {
+  from_parent     | "from"       | true              | true
+  not_from_parent | "not from"   | false             | true
+  coined          | "coined"     | true              | false
+  not_coined      | "not coined" | false             | false
+}
+
 pub table Problem  | message: Str {
   unknown_spelling | "the spelling isn't in the list"
   unknown_finding  | `the finding isn't "from", "not from", "coined" or "not coined"`
@@ -17,10 +24,8 @@ pub table Problem  | message: Str {
   later_parent     | "the parent is definitely later than the spelling"
 }
 
-pub data BadRow { line: Int, problem: Problem }
-
-pub BadRow is Shown {
-  fn text(self) -> Text { "line {@line}: {@problem.message}" }
+pub Problem is Shown {
+  fn text(self) -> Text { @message }
 }
 
 // Reads CSV that has the columns spelling, finding and parent, and ignores any others.
@@ -30,43 +35,33 @@ pub fn parse(source: Str, spellings: [Spelling]) -> List<Finding> {
   var positions = Map<Text, Size>(), findings = List<Finding>()
   for position, spelling in spellings { positions[spelling.text] = position }
 
-  sheets.each_row(source, ["spelling", "finding", "parent"], looks_like_row, (line, cells) => {
-    finding = parse_row(cells[0], cells[1], cells[2], positions) catch problem {
-      fail BadRow { line, problem }
-    }
-
-    if attests_later_parent(finding, spellings) { fail BadRow { line, problem: :later_parent } }
+  sheets.each_row(source, ["spelling", "finding", "parent"], looks_like_row, cells => {
+    finding = parse_row(cells[0], cells[1], cells[2], positions)
+    if attests_later_parent(finding, spellings) { fail Problem.later_parent }
     findings.push(finding)
   })
 
   findings
 }
 
-// Whether the finding attests an origin, and whether that origin is a parent.
-fn parse_kind(kind: Str) -> (Bool, Bool)? {
-  match kind.lower_ascii() {
-    "from" => (true, true)
-    "not from" => (false, true)
-    "coined" => (true, false)
-    "not coined" => (false, false)
-    else => none
-  }
+fn parse_kind(text: Str) -> Kind? {
+  Kind.all.first_where(kind => text.equals_no_case_ascii(kind.written))
 }
 
 fn looks_like_row(pieces: [Str]) -> Bool { pieces is [_, kind, _] and parse_kind(kind) is not none }
 
-fn parse_row(name: Str, kind: Str, parent_name: Str, positions: Map<Text, Size>) -> Finding {
+fn parse_row(name: Str, finding: Str, parent_name: Str, positions: Map<Text, Size>) -> Finding {
   spelling = positions.get(unicode.nfc(name)) else fail Problem.unknown_spelling
-  (is_attested, has_parent) = parse_kind(kind) else fail Problem.unknown_finding
-  if not has_parent {
+  kind = parse_kind(finding) else fail Problem.unknown_finding
+  if not kind.has_parent {
     if not sheets.is_blank(parent_name) { fail Problem.needless_parent }
-    return Finding { spelling, origin: :coinage, is_attested }
+    return Finding { spelling, origin: :coinage, is_attested: kind.is_attested }
   }
 
   if sheets.is_blank(parent_name) { fail Problem.missing_parent }
   parent = positions.get(unicode.nfc(parent_name)) else fail Problem.unknown_parent
   if parent == spelling { fail Problem.own_parent }
-  Finding { spelling, origin: :parent(parent), is_attested }
+  Finding { spelling, origin: :parent(parent), is_attested: kind.is_attested }
 }
 
 fn attests_later_parent(finding: Finding, spellings: [Spelling]) -> Bool {

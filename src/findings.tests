@@ -1,4 +1,5 @@
 import ./helpers { parse_evidence, parse_list }
+import ./sheets { BadRow }
 
 fn words() -> List<Spelling> {
   parse_list("""
@@ -52,7 +53,9 @@ test "a bad row is refused" {
     ("soo,not from,soo", :own_parent),
   ]
 
-  for (row, problem) in cases { expect refusal(row) == BadRow { line: 2, problem } }
+  for (row, problem) in cases {
+    expect refusal(row) == BadRow { line: 2, reason: problem.message }
+  }
 }
 
 test "a parent that's later by one day can be ruled out, but not attested" {
@@ -60,6 +63,6 @@ test "a parent that's later by one day can be ruled out, but not attested" {
   expect parse_rows("so,from,soo\nso,not from,{later}").size == 2
   expect parse_rows("so,not from,{later}\nso,from,{later}") fails BadRow {
     line: 3,
-    problem: :later_parent,
+    reason: Problem.later_parent.message,
   }
 }

@@ -12,13 +12,21 @@ pub BadHeader is Shown {
   }
 }
 
-// Passes on each row's line, and its cells in the `wanted` columns. Any others are ignored.
-// `looks_like_row` judges one line of a row that has several, by its pieces in those columns.
-pub fn each_row<E>(
+// What one of the files' readers finds wrong with a row.
+pub data BadRow { line: Size, reason: Text }
+
+pub BadRow is Shown {
+  fn text(self) -> Text { "line {@line}: {@reason}" }
+}
+
+// Passes on each row's cells in the `wanted` columns, and ignores any others. If `handle` fails, so
+// does this, with a BadRow. `looks_like_row` judges one line of a row that has several, by its
+// pieces in the same columns.
+pub fn each_row<Problem: Shown>(
   source: Str,
   wanted: [Text],
   looks_like_row: fn([Str]) -> Bool,
-  handle: fn(Size, [Str]) fails E,
+  handle: fn([Str]) fails Problem,
 ) {
   text = cleaned(source)
   var rows = Rows.of(text)
@@ -30,7 +38,11 @@ pub fn each_row<E>(
     is_joined =
       rows.has_several_lines() and dittos.joins_rows(rows.lines(), header.columns, looks_like_row)
     if is_joined { fail JoinedRows { line } }
-    if line != header.line { handle(line, header.wanted_cells(rows.cells(), line)) }
+    if line != header.line {
+      cells = header.wanted_cells(rows.cells(), line)
+      handle(cells) catch problem { fail BadRow { line, reason: "{problem}" } }
+    }
+
     if not rows.next() { return }
   }
 }

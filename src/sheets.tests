@@ -153,9 +153,9 @@ test "evidence that breaks those rules is refused" {
 
 test "the first bad row is named by its line in the file" {
   rows = "so,coined,,\"two\nlines\"\n\nsoo,maybe,so,\nzoo,coined,,\nshort\n\"open"
-  expect findings.parse("spelling,finding,parent,note\n{rows}", words()) fails findings.BadRow {
+  expect findings.parse("spelling,finding,parent,note\n{rows}", words()) fails BadRow {
     line: 5,
-    problem: :unknown_finding,
+    reason: findings.Problem.unknown_finding.message,
   }
 }
 

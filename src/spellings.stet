@@ -21,10 +21,8 @@ pub table Problem | message: Str {
   backward        | "earliest is after latest"
 }
 
-pub data BadRow { line: Int, problem: Problem }
-
-pub BadRow is Shown {
-  fn text(self) -> Text { "line {@line}: {@problem.message}" }
+pub Problem is Shown {
+  fn text(self) -> Text { @message }
 }
 
 // Reads a year, a month or a day as the days that it covers.
@@ -71,14 +69,11 @@ pub fn parse(source: Str) -> List<Spelling> {
   claim never panics
 
   var spellings = List<Spelling>(), seen = Set<Text>()
-  sheets.each_row(source, ["spelling", "earliest", "latest"], looks_like_row, (line, cells) => {
+  sheets.each_row(source, ["spelling", "earliest", "latest"], looks_like_row, cells => {
     invariant are_distinct(spellings) and every listed in spellings { seen.has(listed.text) }
 
-    spelling = parse_row(cells[0], cells[1], cells[2]) catch problem {
-      fail BadRow { line, problem }
-    }
-
-    if seen.has(spelling.text) { fail BadRow { line, problem: :repeated } }
+    spelling = parse_row(cells[0], cells[1], cells[2])
+    if seen.has(spelling.text) { fail Problem.repeated }
     seen.add(spelling.text)
     spellings.push(spelling)
   })

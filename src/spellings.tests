@@ -1,5 +1,6 @@
 import random
 import ./helpers { parse_list, pick }
+import ./sheets { BadRow }
 
 fn days(row: Str) -> Text {
   period = parse_list(row)[0].first_seen
@@ -31,7 +32,7 @@ test "a range runs from the first day of its earliest date to the last day of it
       if first_day <= last_day {
         expect days(row) == "{first_day} {last_day}"
       } else {
-        expect days(row) fails BadRow { line: 2, problem: :backward }
+        expect days(row) fails BadRow { line: 2, reason: Problem.backward.message }
       }
     }
   }
@@ -46,25 +47,29 @@ test "capitals make a different spelling, but an accent's encoding doesn't" {
   expect parse_list("lol,2003,2003\nLOL,2003,2003").size == 2
   expect parse_list("ol\u{e9},2003,2003\nole\u{301},2004,2004") fails BadRow {
     line: 3,
-    problem: :repeated,
+    reason: Problem.repeated.message,
   }
 }
 
 test "a bad row is refused" {
-  expect parse_list(" ,2003,2004") fails BadRow { line: 2, problem: :blank }
-  expect parse_list("\"s\no\",2003,2004") fails BadRow { line: 2, problem: :unprintable }
-  expect parse_list("so,2004,2003-12-31") fails BadRow { line: 2, problem: :backward }
+  expect parse_list(" ,2003,2004") fails BadRow { line: 2, reason: Problem.blank.message }
+  expect parse_list("\"s\no\",2003,2004") fails BadRow {
+    line: 2,
+    reason: Problem.unprintable.message,
+  }
+
+  expect parse_list("so,2004,2003-12-31") fails BadRow { line: 2, reason: Problem.backward.message }
 }
 
 test "a spelling of nothing but invisible characters is blank" {
   text = each("\u{200b}", "\u{feff}", "\u{ad}", "\u{3164}", "\u{200d} \u{fe0f}")
-  expect parse_list("{text},2003,2004") fails BadRow { line: 2, problem: :blank }
+  expect parse_list("{text},2003,2004") fails BadRow { line: 2, reason: Problem.blank.message }
 }
 
 test "a bad date is refused" {
   date = each("", "03", "0000", "0000-12-31", "-2003", "2003-13", "2003-02-29", "20030", "1990s")
-  expect parse_list("so,{date},2004") fails BadRow { line: 2, problem: :bad_earliest }
-  expect parse_list("so,1980,{date}") fails BadRow { line: 2, problem: :bad_latest }
+  expect parse_list("so,{date},2004") fails BadRow { line: 2, reason: Problem.bad_earliest.message }
+  expect parse_list("so,1980,{date}") fails BadRow { line: 2, reason: Problem.bad_latest.message }
 }
 
 // A list as a researcher might keep it, with the spellings that it stands for.
