@@ -3,7 +3,7 @@ import ./cheapest { cheapest_tree }
 import ./old_module { OldModule }
 import ./prices { Prices }
 import ./pricing { is_quoted, offers_possible_parents, price_links }
-import ./spellings { Spelling }
+import ./spellings { Spelling, is_definitely_later }
 import ./ties { cheapest_origins }
 import ./trees { Origin, Tree }
 
@@ -45,9 +45,7 @@ pub type Comparison {
 // Each spelling has one origin, and no parent is definitely later than its child.
 pub spec fn fits(tree: Tree, spellings: [Spelling]) -> Bool {
   tree.origins.size == spellings.size and every child, origin in tree.origins {
-    if origin is :parent(parent) {
-      spellings[parent].first_seen.earliest <= spellings[child].first_seen.latest
-    }
+    if origin is :parent(parent) { not is_definitely_later(spellings[parent], spellings[child]) }
   }
 }
 
@@ -166,7 +164,6 @@ pub fn Comparison.later_ancestor(self, tree: Tree, spelling: Size) -> Size? {
   claim never panics
   claim terminates
 
-  latest = @spellings[spelling].first_seen.latest
   var current = spelling
   spec var climbed = 0
   while tree.origins[current] is :parent(ancestor) {
@@ -184,7 +181,7 @@ pub fn Comparison.later_ancestor(self, tree: Tree, spelling: Size) -> Size? {
 
     spec climbed += 1
     prove tree.ancestor(spelling, climbed) == ancestor
-    if @spellings[ancestor].first_seen.earliest > latest { return ancestor }
+    if @spellings[ancestor].is_definitely_later_than(@spellings[spelling]) { return ancestor }
     current = ancestor
   }
 
@@ -194,5 +191,5 @@ pub fn Comparison.later_ancestor(self, tree: Tree, spelling: Size) -> Size? {
 spec fn Comparison.is_later(self, one: Int, other: Int) -> Bool {
   @spellings.get(one) is some(later)
     and @spellings.get(other) is some(earlier)
-    and earlier.first_seen.latest < later.first_seen.earliest
+    and is_definitely_later(later, earlier)
 }

@@ -5,7 +5,7 @@ import ./comparison { fits }
 import ./findings { Finding }
 import ./prices
 import ./reach { Links, is_closed, is_forced, is_valid, leads, reached }
-import ./spellings { Spelling }
+import ./spellings { Spelling, is_definitely_later }
 import ./trees { Origin, Subset, Tree }
 
 pub type Evidence {
@@ -70,7 +70,7 @@ pub spec fn Evidence.leaves_open(self, spellings: [Spelling], child: Int, origin
   spellings.get(child) is some(word)
     and @agrees_with(child, origin)
     and if origin is :parent(parent) {
-      spellings.get(parent) is some(source) and source.first_seen.earliest <= word.first_seen.latest
+      spellings.get(parent) is some(source) and not is_definitely_later(source, word)
     }
 }
 
@@ -152,7 +152,7 @@ fn Evidence.open_children(self, spellings: [Spelling], parent: Size) -> List<u32
 
   var children = List<u32>()
   for child, word in spellings {
-    is_in_time = spellings[parent].first_seen.earliest <= word.first_seen.latest
+    is_in_time = not spellings[parent].is_definitely_later_than(word)
     if is_in_time and @allows(child, :parent(parent)) { children.push(u32(child)) }
   }
 

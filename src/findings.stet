@@ -67,5 +67,5 @@ fn parse_row(name: Str, finding: Str, parent_name: Str, positions: Map<Text, Siz
 fn attests_later_parent(finding: Finding, spellings: [Spelling]) -> Bool {
   finding.is_attested
     and finding.origin is :parent(parent)
-    and spellings[parent].first_seen.earliest > spellings[finding.spelling].first_seen.latest
+    and spellings[parent].is_definitely_later_than(spellings[finding.spelling])
 }

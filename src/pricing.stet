@@ -1,7 +1,7 @@
 // Asks the old module for the price of each link that the dates allow.
 import ./old_module { OldModule }
 import ./prices { Price, Prices, Row }
-import ./spellings { Spelling }
+import ./spellings { Spelling, is_definitely_later }
 
 // A row has a price for a coinage, and for just the other spellings that aren't definitely later.
 pub spec fn offers_possible_parents(spellings: [Spelling], child: Int, row: Row) -> Bool {
@@ -10,8 +10,7 @@ pub spec fn offers_possible_parents(spellings: [Spelling], child: Int, row: Row)
     and row.coinage is not none
     and every parent, price in row.parents {
       (price is none)
-        == (parent == child
-          or spellings[parent].first_seen.earliest > spellings[child].first_seen.latest)
+        == (parent == child or is_definitely_later(spellings[parent], spellings[child]))
     }
 }
 
@@ -61,7 +60,7 @@ fn price_row(spellings: [Spelling], child: Size) -> Row {
   word = spellings[child]
   var parents = List<Price?>()
   for position, parent in spellings {
-    if position != child and parent.first_seen.earliest <= word.first_seen.latest {
+    if position != child and not parent.is_definitely_later_than(word) {
       parents.push(OldModule.change_price(parent.text, word.text))
     } else {
       parents.push(none)

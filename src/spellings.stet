@@ -12,6 +12,19 @@ pub data Spelling {
   dates: Text,  // The range as the researcher wrote it, such as "2003 to 2005-06".
 }
 
+// The rule about dates: a spelling can't be the parent of one that it's definitely later than.
+pub fn Spelling.is_definitely_later_than(self, other: Spelling) -> Bool {
+  claim result == is_definitely_later(self, other)
+
+  @first_seen.earliest > other.first_seen.latest
+}
+
+// The claims' own statement of that rule: the other's range has ended before this one's begins.
+// It doesn't call the method, so that a slip in either is caught.
+pub spec fn is_definitely_later(one: Spelling, other: Spelling) -> Bool {
+  other.first_seen.latest < one.first_seen.earliest
+}
+
 pub table Problem | message: Str {
   blank           | "the spelling is blank"
   unprintable     | "the spelling has a control character"

@@ -38,6 +38,12 @@ test "a range runs from the first day of its earliest date to the last day of it
   }
 }
 
+test "a spelling is definitely later only if its range begins after the other's has ended" {
+  words = parse_list("so,2000,2003-06-15\nsoo,2003-06-15,2009\nsooo,2003-06-16,2004")
+  later = words.map(word => words.map(other => word.is_definitely_later_than(other)))
+  expect later == [[false, false, false], [false, false, false], [true, false, false]]
+}
+
 test "a range is kept as it was written" {
   spellings = parse_list("so,2003,2003\nsoo,2003,2005-06")
   expect spellings.map(spelling => spelling.dates) == ["2003", "2003 to 2005-06"]
