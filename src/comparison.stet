@@ -1,10 +1,11 @@
 // The old tree and the new one. They're drawn from a Comparison, so the rules are on it.
 import ./cheapest { cheapest_tree }
+import ./chronology { fits }
 import ./old_module { OldModule }
 import ./prices { Prices }
 import ./pricing { is_quoted, offers_possible_parents, price_links }
-import ./spellings { Spelling, is_definitely_later }
-import ./ties { cheapest_origins }
+import ./spellings { Spelling }
+import ./ties { cheapest_origins, other_origins }
 import ./trees { Origin, Tree }
 
 pub type Comparison {
@@ -41,13 +42,6 @@ pub type Comparison {
         })
     }
   }
-
-// Each spelling has one origin, and no parent is definitely later than its child.
-pub spec fn fits(tree: Tree, spellings: [Spelling]) -> Bool {
-  tree.origins.size == spellings.size and every child, origin in tree.origins {
-    if origin is :parent(parent) { not is_definitely_later(spellings[parent], spellings[child]) }
-  }
-}
 
 // The old module gave this tree when it was asked about these spellings.
 spec fn is_old_tree(tree: Tree, spellings: [Spelling]) -> Bool {
@@ -115,19 +109,6 @@ fn improve_on(take old_tree: Tree, spellings: [Spelling], take priced: Prices) -
   Comparison { spellings, priced, old_tree, new_tree, alternatives }
 }
 
-pub fn other_origins(take origins: List<List<Origin>>, tree: Tree) -> List<List<Origin>> {
-  proved require origins.size == tree.origins.size
-  claim result.size == tree.origins.size
-  claim every child, others in result {
-    every origin: Origin {
-      others.has(origin) == (origin != tree.origins[child] and (old origins)[child].has(origin))
-    }
-  }
-
-  for child, chosen in tree.origins { origins[child].retain(origin => origin != chosen) }
-  origins
-}
-
 fn ask_for_old_tree(spellings: [Spelling]) -> Tree {
   claim if succeeds { is_old_tree(result, spellings) }
   claim every tree: Tree {
@@ -143,53 +124,4 @@ fn ask_for_old_tree(spellings: [Spelling]) -> Tree {
   }
 
   Tree.of(origins) else fail OldTreeError.not_a_tree
-}
-
-// The nearest ancestor in the tree that's definitely later than the spelling. A parent never
-// is, but a wide range in between can join two ranges that don't overlap.
-pub fn Comparison.later_ancestor(self, tree: Tree, spelling: Size) -> Size? {
-  require tree.origins.size == @spellings.size and spelling < @spellings.size
-
-  // No caution is false, and none is missed.
-  claim if result is some(found) {
-    @is_later(found, spelling) and any steps: Int { tree.ancestor(spelling, steps) == found }
-  }
-
-  claim every steps: Int {
-    if tree.ancestor(spelling, steps) is some(other) and @is_later(other, spelling) {
-      result is not none
-    }
-  }
-
-  claim never panics
-  claim terminates
-
-  var current = spelling
-  spec var climbed = 0
-  while tree.origins[current] is :parent(ancestor) {
-    invariant current < @spellings.size and not @is_later(current, spelling)
-    invariant 0 <= climbed <= tree.generations[spelling] - tree.generations[current]
-    invariant every steps: Int {
-      if steps >= climbed {
-        tree.ancestor(spelling, steps) == tree.ancestor(current, steps - climbed)
-      } else {
-        not (tree.ancestor(spelling, steps) is some(other) and @is_later(other, spelling))
-      }
-    }
-
-    decreases tree.generations[current]
-
-    spec climbed += 1
-    prove tree.ancestor(spelling, climbed) == ancestor
-    if @spellings[ancestor].is_definitely_later_than(@spellings[spelling]) { return ancestor }
-    current = ancestor
-  }
-
-  none
-}
-
-spec fn Comparison.is_later(self, one: Int, other: Int) -> Bool {
-  @spellings.get(one) is some(later)
-    and @spellings.get(other) is some(earlier)
-    and is_definitely_later(later, earlier)
 }

@@ -1,7 +1,7 @@
 // Which links the findings leave open, and whether those are enough for a tree.
 part proofs/evidence
 
-import ./comparison { fits }
+import ./chronology { fits }
 import ./findings { Finding }
 import ./prices
 import ./reach { Links, is_closed, is_forced, is_valid, leads, reached }

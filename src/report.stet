@@ -1,5 +1,6 @@
 // Draws the trees as text.
 import unicode
+import ./chronology { later_ancestor }
 import ./comparison { Comparison }
 import ./evidence { Evidence }
 import ./revision { Revision }
@@ -57,7 +58,7 @@ fn draw_with_notes(
 fn cautions(both: Comparison, tree: Tree) -> Text {
   var text = ""
   for position, spelling in both.spellings {
-    ancestor = both.later_ancestor(tree, position) else continue
+    ancestor = later_ancestor(tree, both.spellings, position) else continue
     name = both.spellings[ancestor].text
     text += "Caution: \"{spelling.text}\" descends from \"{name}\", which is definitely later.\n"
   }

@@ -2,10 +2,11 @@
 part proofs/revision
 
 import ./cheapest { cheapest_tree }
-import ./comparison { Comparison, fits, other_origins }
+import ./chronology { fits }
+import ./comparison { Comparison }
 import ./evidence { Evidence, Steps }
 import ./prices { Prices, Row }
-import ./ties { cheapest_origins }
+import ./ties { cheapest_origins, other_origins }
 import ./trees { Origin, Subset, Tree }
 
 pub type Revision {

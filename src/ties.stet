@@ -63,6 +63,20 @@ pub fn cheapest_origins(priced: Prices) -> List<List<Origin>> {
   }))
 }
 
+// The alternatives to the tree's links, which are each spelling's `origins` but for its own.
+pub fn other_origins(take origins: List<List<Origin>>, tree: Tree) -> List<List<Origin>> {
+  proved require origins.size == tree.origins.size
+  claim result.size == tree.origins.size
+  claim every child, others in result {
+    every origin: Origin {
+      others.has(origin) == (origin != tree.origins[child] and (old origins)[child].has(origin))
+    }
+  }
+
+  for child, chosen in tree.origins { origins[child].retain(origin => origin != chosen) }
+  origins
+}
+
 // The links that have no slack, from each end.
 data TightLinks { parents: Links, children: Links }
 
