@@ -2,7 +2,6 @@
 import unicode
 import ./chronology { later_ancestor }
 import ./comparison { Comparison }
-import ./evidence { Evidence }
 import ./revision { Revision }
 import ./trees { Origin, Tree }
 
@@ -13,12 +12,13 @@ pub fn render(both: Comparison) -> Text {
   new_cost = both.priced.total(both.new_tree)
   saving = if new_cost == old_cost { "the same" } else { "{old_cost - new_cost} less" }
 
-  no_evidence = Evidence.of([])
-
-  var text = "Old tree, attached in date order: costs {old_cost}\n"
-  text += draw(both, both.old_tree, List.filled(both.spellings.size, List<Origin>()), no_evidence)
-  text += "\nNew tree, the cheapest: costs {new_cost}, which is {saving}\n"
-  text + draw_with_notes(both, both.new_tree, both.alternatives, no_evidence)
+  join_paragraphs([
+    "Old tree, attached in date order: costs {old_cost}\n" + draw(both, both.old_tree, _ => []),
+    "New tree, the cheapest: costs {new_cost}, which is {saving}\n"
+      + draw(both, both.new_tree, child => tie_mark(both, both.alternatives[child])),
+    legend_for(both.alternatives),
+    cautions(both, both.new_tree),
+  ])
 }
 
 // What follows the report on the other two trees.
@@ -28,9 +28,25 @@ pub fn render_revision(revised: Revision) -> Text {
   extra = cost - both.priced.total(both.new_tree)
   difference = if extra == 0 { "the same as" } else { "{extra} more than" }
 
-  var text = "\nEvidence tree: costs {cost}, which is {difference} the new tree\n"
-  text += draw_with_notes(both, revised.tree, revised.alternatives, revised.evidence)
-  text + changes(both, revised.tree)
+  drawing = draw(both, revised.tree, child => {
+    attested_mark(revised, child) + tie_mark(both, revised.alternatives[child])
+  })
+
+  "\n" + join_paragraphs([
+    "Evidence tree: costs {cost}, which is {difference} the new tree\n{drawing}",
+    legend_for(revised.alternatives),
+    cautions(both, revised.tree),
+    changes(both, revised.tree),
+  ])
+}
+
+// Puts a blank line between those that aren't empty.
+fn join_paragraphs(paragraphs: [Text]) -> Text {
+  paragraphs.filter(paragraph => not paragraph.is_empty()).join("\n")
+}
+
+fn legend_for(alternatives: [List<Origin>]) -> Text {
+  if alternatives.any(others => not others.is_empty()) { legend } else { "" }
 }
 
 fn changes(both: Comparison, tree: Tree) -> Text {
@@ -41,18 +57,7 @@ fn changes(both: Comparison, tree: Tree) -> Text {
     text += "Changed: \"{spelling.text}\" is {describe(both, now)}, not {describe(both, before)}.\n"
   }
 
-  if text.is_empty() { "" } else { "\n{text}" }
-}
-
-fn draw_with_notes(
-  both: Comparison,
-  tree: Tree,
-  alternatives: [List<Origin>],
-  evidence: Evidence,
-) -> Text {
-  var text = draw(both, tree, alternatives, evidence)
-  if alternatives.any(others => not others.is_empty()) { text += "\n{legend}" }
-  text + cautions(both, tree)
+  text
 }
 
 fn cautions(both: Comparison, tree: Tree) -> Text {
@@ -63,41 +68,38 @@ fn cautions(both: Comparison, tree: Tree) -> Text {
     text += "Caution: \"{spelling.text}\" descends from \"{name}\", which is definitely later.\n"
   }
 
-  if text.is_empty() { "" } else { "\n{text}" }
+  text
 }
 
-fn draw(both: Comparison, tree: Tree, alternatives: [List<Origin>], evidence: Evidence) -> Text {
+// Each spelling's line ends with whatever `marks` has to say of its link.
+fn draw(both: Comparison, tree: Tree, marks: fn(Size) -> List<Text>) -> Text {
   rows = outline(both, tree).map(line => {
     spelling = both.spellings[line.spelling]
-    cells: List<Text> = [
+    var cells: List<Text> = [
       "{line.branch}{spelling.text}",
       spelling.dates,
       "{both.priced.link_price(tree, line.spelling)}",
     ]
-    origin = tree.origins[line.spelling]
-    is_attested = evidence.attests(line.spelling, origin)
-    cells + remarks(both, origin, is_attested, alternatives[line.spelling])
+    remarks = coinage_mark(tree.origins[line.spelling]) + marks(line.spelling)
+    if not remarks.is_empty() { cells.push(remarks.join(" ")) }
+    cells
   })
 
   unicode.format_table(rows, [:left, :left, :right])
 }
 
-// The last cell of a spelling's line, if it needs one.
-fn remarks(
-  both: Comparison,
-  origin: Origin,
-  is_attested: Bool,
-  alternatives: [Origin],
-) -> List<Text> {
-  var parts = List<Text>()
-  if origin == :coinage { parts.push("fresh coinage") }
-  if is_attested { parts.push("(attested)") }
-  if not alternatives.is_empty() {
-    others = alternatives.map(other => "or {describe(both, other)}").join(", ")
-    parts.push("* {others}")
-  }
+fn coinage_mark(origin: Origin) -> List<Text> {
+  if origin == :coinage { ["fresh coinage"] } else { [] }
+}
 
-  if parts.is_empty() { [] } else { [parts.join(" ")] }
+fn attested_mark(revised: Revision, child: Size) -> List<Text> {
+  if revised.evidence.attests(child, revised.tree.origins[child]) { ["(attested)"] } else { [] }
+}
+
+fn tie_mark(both: Comparison, alternatives: [Origin]) -> List<Text> {
+  if alternatives.is_empty() { return [] }
+  others = alternatives.map(other => "or {describe(both, other)}").join(", ")
+  ["* {others}"]
 }
 
 fn describe(both: Comparison, origin: Origin) -> Text {

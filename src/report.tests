@@ -1,3 +1,4 @@
+import ./evidence { Evidence }
 import ./findings { Finding }
 import ./helpers { compare_rows, revise_rows }
 import ./model { RandomModule, random_findings, random_spellings }
