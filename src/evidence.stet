@@ -129,9 +129,10 @@ pub fn Evidence.untraceable(self, spellings: [Spelling]) -> List<Size> {
 
   all = List.filled_by(spellings.size, child => Size(child))
   coinages = all.filter(child => @allows(child, :coinage))
-  (links, is_open) = (@open_links(spellings), List.filled(spellings.size, true))
-  is_traced = reached(links, coinages, is_open)
-  proof reached_is_traceable(self, spellings, links, coinages, is_open, is_traced)
+  links = @open_links(spellings)
+  is_passable = List.filled(spellings.size, true)
+  is_traced = reached(links, coinages, is_passable)
+  proof reached_is_traceable(self, spellings, links, coinages, is_passable, is_traced)
   all.filter(child => not is_traced[child])
 }
 

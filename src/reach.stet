@@ -46,50 +46,50 @@ pub fn reversed(links: Links) -> Links {
   sources
 }
 
-// The set has each open spelling that's a start, or that one of its members leads to.
-pub spec fn is_closed(links: Links, starts: [Size], is_open: [Bool], set: Subset) -> Bool {
+// The set has each passable spelling that's a start, or that one of its members leads to.
+pub spec fn is_closed(links: Links, starts: [Size], is_passable: [Bool], set: Subset) -> Bool {
   (every start in starts {
-    if is_open.get(start) == true { set.has(start) }
+    if is_passable.get(start) == true { set.has(start) }
   })
     and every source, targets in links {
       every target in targets {
-        if set.has(source) and is_open.get(target) == true { set.has(target) }
+        if set.has(source) and is_passable.get(target) == true { set.has(target) }
       }
     }
 }
 
-// Flags the spellings that can be reached from `starts` by way of open spellings alone.
-pub fn reached(links: Links, starts: [Size], is_open: [Bool]) -> List<Bool> {
-  proved require is_valid(links) and is_open.size == links.size
+// Flags the spellings that can be reached from `starts` by way of passable spellings alone.
+pub fn reached(links: Links, starts: [Size], is_passable: [Bool]) -> List<Bool> {
+  proved require is_valid(links) and is_passable.size == links.size
   proved require every start in starts { start < links.size }
   claim result.size == links.size and every spelling, is_reached in result {
-    if is_reached { is_open[spelling] }
+    if is_reached { is_passable[spelling] }
   }
 
-  claim is_closed(links, starts, is_open, Subset { flags: result })
-  claim is_forced(links, starts, is_open, result)
+  claim is_closed(links, starts, is_passable, Subset { flags: result })
+  claim is_forced(links, starts, is_passable, result)
   claim never panics
   claim terminates
 
   var is_reached = List.filled(links.size, false), queue = List<Size>()
   for start in starts {
-    invariant is_listed(is_reached, queue, is_open)
-      and is_forced(links, starts, is_open, is_reached)
+    invariant is_listed(is_reached, queue, is_passable)
+      and is_forced(links, starts, is_passable, is_reached)
 
-    visit(start, is_open, edit is_reached, edit queue)
+    visit(start, is_passable, edit is_reached, edit queue)
   }
 
   var done: Size = 0
   while done < queue.size {
-    invariant is_listed(is_reached, queue, is_open)
-      and is_forced(links, starts, is_open, is_reached)
+    invariant is_listed(is_reached, queue, is_passable)
+      and is_forced(links, starts, is_passable, is_reached)
     invariant every start in starts {
-      if is_open[start] { is_reached[start] }
+      if is_passable[start] { is_reached[start] }
     }
 
     invariant done <= queue.size and every source in queue[..done] {
       every target in links[source] {
-        if is_open[target] { is_reached[target] }
+        if is_passable[target] { is_reached[target] }
       }
     }
 
@@ -98,10 +98,10 @@ pub fn reached(links: Links, starts: [Size], is_open: [Bool]) -> List<Bool> {
     source = queue[done]
     for at, target in links[source] {
       invariant every seen in links[source][..at] {
-        if is_open[seen] { is_reached[seen] }
+        if is_passable[seen] { is_reached[seen] }
       }
 
-      visit(target, is_open, edit is_reached, edit queue)
+      visit(target, is_passable, edit is_reached, edit queue)
     }
 
     done += 1
@@ -110,17 +110,17 @@ pub fn reached(links: Links, starts: [Size], is_open: [Bool]) -> List<Bool> {
   is_reached
 }
 
-fn visit(spelling: Size, is_open: [Bool], edit is_reached: List<Bool>, edit queue: List<Size>) {
-  if is_open[spelling] and not is_reached[spelling] {
+fn visit(spelling: Size, is_passable: [Bool], edit is_reached: List<Bool>, edit queue: List<Size>) {
+  if is_passable[spelling] and not is_reached[spelling] {
     is_reached[spelling] = true
     queue.push(spelling)
   }
 }
 
 // Any closed set has all of the flagged spellings.
-pub spec fn is_forced(links: Links, starts: [Size], is_open: [Bool], flags: [Bool]) -> Bool {
+pub spec fn is_forced(links: Links, starts: [Size], is_passable: [Bool], flags: [Bool]) -> Bool {
   every set: Subset {
-    if is_closed(links, starts, is_open, set) {
+    if is_closed(links, starts, is_passable, set) {
       every spelling, is_flagged in flags {
         if is_flagged { set.has(spelling) }
       }
@@ -128,12 +128,12 @@ pub spec fn is_forced(links: Links, starts: [Size], is_open: [Bool], flags: [Boo
   }
 }
 
-// The queue has each flagged spelling once, and they're all open.
-spec fn is_listed(flags: [Bool], queue: [Size], is_open: [Bool]) -> Bool {
-  flags.size == is_open.size
+// The queue has each flagged spelling once, and they're all passable.
+spec fn is_listed(flags: [Bool], queue: [Size], is_passable: [Bool]) -> Bool {
+  flags.size == is_passable.size
     and queue.size == flags.count(is_flagged => is_flagged)
     and (every spelling in queue { spelling < flags.size and flags[spelling] })
     and every spelling, is_flagged in flags {
-      if is_flagged { is_open[spelling] and queue.has(spelling) }
+      if is_flagged { is_passable[spelling] and queue.has(spelling) }
     }
 }

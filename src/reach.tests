@@ -1,4 +1,4 @@
-test "a search goes round cycles, and only through what's open" {
+test "a search goes round cycles, and only through what's passable" {
   links: Links = [[1], [0, 2], [3], [], [0]]
   expect reached(links, [0], [true, true, true, true, true]) == [true, true, true, true, false]
   expect reached(links, [0, 2], [true, true, false, true, true])

@@ -156,9 +156,9 @@ fn approaches(
   claim result.size == origins.size and is_approach(tight, group, region, origins, result)
   claim never panics
 
-  is_open =
+  is_passable =
     List.filled_by(region.size, spelling => region[spelling] and not group.members[spelling])
-  reached(tight.children, entrances(region, origins), is_open)
+  reached(tight.children, entrances(region, origins), is_passable)
 }
 
 // Adds each tight link into the group from a spelling that's reached.

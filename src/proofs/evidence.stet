@@ -15,12 +15,12 @@ spec fn Evidence.is_search(
   spellings: [Spelling],
   links: Links,
   starts: [Size],
-  is_open: [Bool],
+  is_passable: [Bool],
 ) -> Bool {
   @has_links(spellings, links)
     and is_valid(links)
-    and is_open.size == spellings.size
-    and (every flag in is_open { flag })
+    and is_passable.size == spellings.size
+    and (every flag in is_passable { flag })
     and (every start in starts { @leaves_open(spellings, start, :coinage) })
     and every child in 0..spellings.size {
       if @leaves_open(spellings, child, :coinage) { starts.has(child) }
@@ -32,13 +32,13 @@ proof fn traced_is_reached(
   spellings: [Spelling],
   links: Links,
   starts: [Size],
-  is_open: [Bool],
+  is_passable: [Bool],
   set: Subset,
   child: Int,
   steps: Int,
 ) {
-  require evidence.is_search(spellings, links, starts, is_open)
-    and is_closed(links, starts, is_open, set)
+  require evidence.is_search(spellings, links, starts, is_passable)
+    and is_closed(links, starts, is_passable, set)
   claim if evidence.traces(spellings, child, steps) { set.has(child) }
   decreases steps
 
@@ -46,7 +46,7 @@ proof fn traced_is_reached(
     prove every parent: Size {
       if evidence.traces(spellings, parent, steps - 1) { set.has(parent) }
     } by {
-      traced_is_reached(evidence, spellings, links, starts, is_open, set, parent, steps - 1)
+      traced_is_reached(evidence, spellings, links, starts, is_passable, set, parent, steps - 1)
     }
   }
 }
@@ -86,12 +86,12 @@ proof fn reached_is_traceable(
   spellings: [Spelling],
   links: Links,
   starts: [Size],
-  is_open: [Bool],
+  is_passable: [Bool],
   flags: [Bool],
 ) {
-  require evidence.is_search(spellings, links, starts, is_open) and flags.size == spellings.size
-  require is_closed(links, starts, is_open, Subset { flags })
-    and is_forced(links, starts, is_open, flags)
+  require evidence.is_search(spellings, links, starts, is_passable) and flags.size == spellings.size
+  require is_closed(links, starts, is_passable, Subset { flags })
+    and is_forced(links, starts, is_passable, flags)
   claim every child, is_reached in flags { is_reached == evidence.can_trace(spellings, child) }
 
   prove every child in 0..spellings.size {
@@ -104,7 +104,7 @@ proof fn reached_is_traceable(
       spellings,
       links,
       starts,
-      is_open,
+      is_passable,
       Subset { flags },
       child,
       steps.count,
@@ -125,7 +125,7 @@ proof fn reached_is_traceable(
     child_can_be_traced(evidence, spellings, child, :parent(parent))
   }
 
-  prove is_closed(links, starts, is_open, set)
+  prove is_closed(links, starts, is_passable, set)
 }
 
 // A tree that keeps the evidence traces each spelling by its ancestors.

@@ -103,7 +103,7 @@ pub proof fn member_stays_inside(
 }
 
 // The group at `within` shares a member with the expanded one, and is no later, so it's inside it.
-pub proof fn is_entered_once(
+pub proof fn inner_has_one_entrant(
   groups: [Group],
   index: Int,
   link: Link,
@@ -125,7 +125,7 @@ pub proof fn is_entered_once(
   } else {
     descend(groups, index, link, origins, member)
     inner = last_around(groups[..index], member)
-    is_entered_once(groups, inner, way_into(groups[inner], link), origins, within, member)
+    inner_has_one_entrant(groups, inner, way_into(groups[inner], link), origins, within, member)
   }
 }
 
@@ -234,7 +234,7 @@ proof fn expansion_is_a_tight_tree(contracted: Contraction, origins: [Origin]) {
 
   prove every within, group in groups { group.has_one_entrant(origins) } by {
     index = last_around(groups, group.entry.child)
-    is_entered_once(groups, index, groups[index].entry, origins, within, group.entry.child)
+    inner_has_one_entrant(groups, index, groups[index].entry, origins, within, group.entry.child)
   }
 
   prove every trap: Subset {

@@ -91,7 +91,7 @@ proof fn graft_pays_once(graft: Graft, origins: [Origin], other: Int) {
         .first_where(spelling => group.has(spelling) and all[other].has(spelling))
       is some(member) {
     if other <= position {
-      expansion.is_entered_once(all, position, graft.link, origins, other, member)
+      expansion.inner_has_one_entrant(all, position, graft.link, origins, other, member)
     } else {
       prove every child in 0..origins.size {
         if group.has(child) and all[other].has_entrant(origins, child) {

@@ -121,15 +121,6 @@ spec fn tracks_outermost(outermost: [Size?], groups: [Group]) -> Bool {
   }
 }
 
-// Of two groups that share a spelling, the later has all of the earlier.
-pub proof fn later_is_larger(groups: [Group], count: Int, inner: Int, outer: Int, spelling: Int) {
-  require is_nested(groups, count) and 0 <= inner <= outer < groups.size
-  require groups[inner].has(spelling) and groups[outer].has(spelling)
-  claim every other in 0..count {
-    if groups[inner].has(other) { groups[outer].has(other) }
-  }
-}
-
 // Two members of a group have the same outermost group, among the first `end`.
 pub proof fn share_outermost(
   groups: [Group],
