@@ -1,6 +1,7 @@
 """Prices changes of spelling, and attaches each word to its nearest predecessor.
 
-This stands in for the researcher's old module, which didn't come with the spec. See NOTES.md.
+This stands in for the researcher's old module, which didn't come with the spec. To replace it,
+see "Putting in the real module" in README.md.
 """
 
 VOWELS = set("aeiouy")

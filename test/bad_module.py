@@ -115,10 +115,6 @@ def test_settings_are_seen_only_as_the_readme_says():
     expect_old_cost(run("int(os.environ.get('SLANG_COINAGE', 9))", on_import="import os"), 11)
 
 
-test_a_whole_price_is_accepted_whatever_its_type()
-test_any_other_price_is_refused()
-test_an_exception_is_reported()
-test_giving_up_by_exiting_is_reported()
-test_any_exception_at_any_point_is_reported()
-test_a_tree_of_other_words_is_refused()
-test_settings_are_seen_only_as_the_readme_says()
+for name, test in list(globals().items()):
+    if name.startswith("test_"):
+        test()
