@@ -62,7 +62,8 @@ pub fn Family.of(take listed: List<Spelling>, as_of: Cutoff?) -> Family {
 
   cutoff = as_of else return Family { as_of, staying_count: listed.size, spellings: listed }
   staying = listed.filter(word => word.first_seen.earliest <= cutoff.last_day)
-  left_out = listed.filter(word => word.first_seen.earliest > cutoff.last_day)
+  var left_out = listed
+  left_out.retain(word => word.first_seen.earliest > cutoff.last_day)
   Family { as_of, staying_count: staying.size, spellings: staying + left_out }
 }
 
