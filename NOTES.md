@@ -20,7 +20,7 @@
 
 ## Other rules
 
-### Reading the files
+### Reading both files
 - Columns are found by name, in any order and any case, and other columns are ignored. Only the
   three that are needed have to have unique names. Every row has as many cells as the header,
   unless it's empty. A file with no rows still needs its header.
