@@ -113,6 +113,7 @@ proof fn reached_is_traceable(
 
   set = evidence.traceable(spellings)
   prove every start in starts { set.has(start) } by {
+    // A start is traced by its own coinage.
     child_can_be_traced(evidence, spellings, start, :coinage)
   }
 
