@@ -33,17 +33,19 @@ pub fn each_row<Problem: Shown>(
   header = read_header(edit rows, wanted)
 
   // This begins at the header's row, since a ditto mark may be there too.
+  var is_header = true
   loop {
     line = rows.line()
     is_joined =
       rows.has_several_lines() and dittos.joins_rows(rows.lines(), header.columns, looks_like_row)
     if is_joined { fail JoinedRows { line } }
-    if line != header.line {
+    if not is_header {
       cells = header.wanted_cells(rows.cells(), line)
       handle(cells) catch problem { fail BadRow { line, reason: "{problem}" } }
     }
 
     if not rows.next() { return }
+    is_header = false
   }
 }
 
@@ -63,7 +65,7 @@ fn is_direction_mark(char: Char) -> Bool {
 }
 
 // `columns` are the places of the wanted ones, among `width` in all.
-data Header { line: Size, width: Size, columns: List<Size> }
+data Header { width: Size, columns: List<Size> }
 
 fn read_header(edit rows: Rows, wanted: [Text]) -> Header {
   if not rows.next() { fail BadHeader { columns: wanted } }
@@ -72,7 +74,7 @@ fn read_header(edit rows: Rows, wanted: [Text]) -> Header {
     find_column(name, names, rows.line()) else fail BadHeader { columns: copy wanted }
   })
 
-  Header { line: rows.line(), width: names.size, columns }
+  Header { width: names.size, columns }
 }
 
 // Only this name has to be unique. csv.named_reader would ask that of the ignored columns too.
